@@ -1,6 +1,7 @@
 // Short ways to write squares and dens in tests.
 import ./den { Arm, Den }
 import ./grid { Spot, Square }
+import ./layout { Layout }
 
 pub fn at(name: Str) -> Square { Square.parse(name) else panic("not a square") }
 
@@ -45,4 +46,15 @@ pub fn cove() -> Den {
     ########
     """
   den_of(picture, [(2, 0), (5, 1), (9, 4)])
+}
+
+// The mother at the spot, with every square of each arm named. "" leaves an arm curled up.
+pub fn layout_of(den: Den, spot: Str, routes: [Str]) -> Layout {
+  var layout = Layout.new(den)
+  layout.sit(spot_at(spot))
+  for arm, route in routes {
+    if not route.is_empty() { layout.lay(arm, squares(route)) }
+  }
+
+  layout
 }

@@ -1,0 +1,176 @@
+// Where the mother and her arms lie. No Layout can break the rules for arms.
+import ./den { Arm, Den }
+import ./grid { Spot, Square }
+
+// An arm's squares, from the one at her side to its tip. It's empty while the arm is curled up.
+pub type Route = List<Square>
+
+pub type Layout {
+  pub readonly den: Den,
+  pub readonly spot: Spot?,
+  pub readonly routes: List<Route>,
+}
+  claim @routes.size == @den.arms.size
+  // Each arm that is laid starts at her one spot, and keeps to the water and to its own limits.
+  claim every arm, route in @routes {
+    route.is_empty() or (@spot is some(spot) and is_legal(@den, spot, @den.arms[arm], route))
+  }
+  // No two arms share a square. As arms only step across sides, that also rules out crossing.
+  claim every arm, route in @routes { is_clear(@routes, arm, route) }
+  claim if @spot is some(spot) { @den.has_room(spot) }
+
+pub spec fn is_legal(den: Den, spot: Spot, arm: Arm, route: [Square]) -> Bool {
+  1 <= route.size <= arm.length
+    and range_list(1, route.size).count(index => turns_before(spot, route, index)) <= arm.bends
+    and every index, square in route {
+      square_before(spot, route, index).touches(square)
+        and den.is_water(square)
+        and not spot.covers(square)
+        and not route[..index].has(square)
+    }
+}
+
+// An arm's first square follows a square of her body.
+spec fn square_before(spot: Spot, route: [Square], index: Int) -> Square {
+  require 0 <= index < route.size
+
+  if index == 0 { spot.nearest(route[0]) } else { route[index - 1] }
+}
+
+spec fn turns_before(spot: Spot, route: [Square], index: Int) -> Bool {
+  1 <= index < route.size and heading(spot, route, index) != heading(spot, route, index - 1)
+}
+
+spec fn heading(spot: Spot, route: [Square], index: Int) -> (Int, Int) {
+  require 0 <= index < route.size
+
+  from = square_before(spot, route, index)
+  (route[index].column - from.column, route[index].row - from.row)
+}
+
+// Whether the route avoids every arm but this one.
+pub spec fn is_clear(routes: [Route], arm: Int, route: [Square]) -> Bool {
+  every other, laid in routes {
+    other == arm or every square in route { not laid.has(square) }
+  }
+}
+
+pub type Refusal =
+  | no_room
+  | not_seated
+  | no_such_arm
+  | gap(Square)
+  | not_water(Square)
+  | under_mother(Square)
+  | crosses_itself(Square)
+  | taken(square: Square, arm: Size)
+  | too_long(needed: Int, limit: Int)
+  | too_bent(needed: Int, limit: Int)
+
+pub fn Layout.new(take den: Den) -> Layout {
+  claim identical(result.den, old den) and result.spot is none
+
+  routes = List.filled(den.arms.size, List<Square>())
+  Layout { den, spot: none, routes }
+}
+
+// Moves her to the spot, with every arm curled up.
+pub fn Layout.sit(edit self, spot: Spot) {
+  claim succeeds == @den.has_room(spot)
+  claim if succeeds {
+    @spot == spot and every route in @routes { route.is_empty() }
+  }
+
+  claim if fails { identical(self, old self) }
+  claim identical(@den, old @den)
+
+  if not @den.has_room(spot) { fail Refusal.no_room }
+  @routes = List.filled(@den.arms.size, List<Square>())
+  @spot = spot
+}
+
+// Lays the arm along the route, in place of wherever it lay.
+pub fn Layout.lay(edit self, arm: Size, route: [Square]) {
+  require not route.is_empty()
+  claim succeeds
+    == (@spot is some(seat)
+      and arm < @den.arms.size
+      and is_legal(@den, seat, @den.arms[arm], route)
+      and is_clear(old @routes, arm, route))
+  claim if succeeds { @routes[arm] == route }
+  claim every other, laid in old @routes { other == arm or @routes[other] == laid }
+  claim if fails { identical(self, old self) }
+  claim identical(@den, old @den) and @spot == old @spot
+
+  spot = @spot else fail Refusal.not_seated
+  limits = @den.arms.get(arm) else fail Refusal.no_such_arm
+  check_route(@den, spot, limits, route)
+  check_clear(@routes, arm, route)
+  @routes[arm] = copy route
+}
+
+// Curls the arm up.
+pub fn Layout.lift(edit self, arm: Size) {
+  claim succeeds == (arm < @den.arms.size)
+  claim if succeeds { @routes[arm].is_empty() }
+  claim every other, laid in old @routes { other == arm or @routes[other] == laid }
+  claim identical(@den, old @den) and @spot == old @spot
+
+  if arm >= @routes.size { fail Refusal.no_such_arm }
+  @routes[arm] = []
+}
+
+pub fn Layout.arm_at(self, square: Square) -> Size? {
+  @routes.find_where(route => route.has(square))
+}
+
+pub fn Layout.is_under_mother(self, square: Square) -> Bool {
+  @spot is some(spot) and spot.covers(square)
+}
+
+fn check_route(den: Den, spot: Spot, arm: Arm, route: [Square]) {
+  require not route.is_empty()
+  claim succeeds == is_legal(den, spot, arm, route)
+
+  for index, square in route {
+    if not previous_square(spot, route, index).touches(square) { fail Refusal.gap(square) }
+    if not den.is_water(square) { fail Refusal.not_water(square) }
+    if spot.covers(square) { fail Refusal.under_mother(square) }
+    if route[..index].has(square) { fail Refusal.crosses_itself(square) }
+  }
+
+  if route.size > arm.length { fail Refusal.too_long(route.size, arm.length) }
+  bends = count_bends(spot, route)
+  if bends > arm.bends { fail Refusal.too_bent(bends, arm.bends) }
+}
+
+fn check_clear(routes: [Route], arm: Size, route: [Square]) {
+  claim succeeds == is_clear(routes, arm, route)
+
+  for other, laid in routes {
+    if other != arm and route.first_where(square => laid.has(square)) is some(common) {
+      fail Refusal.taken(common, other)
+    }
+  }
+}
+
+// Where the arm comes from as it enters `route[index]`.
+pub fn previous_square(spot: Spot, route: [Square], index: Size) -> Square {
+  require index < route.size
+
+  if index == 0 { spot.nearest(route[0]) } else { route[index - 1] }
+}
+
+pub fn count_bends(spot: Spot, route: [Square]) -> Size {
+  claim if every index, square in route { square_before(spot, route, index).touches(square) } {
+    result == range_list(1, route.size).count(index => turns_before(spot, route, index))
+  }
+
+  var bends = 0
+  for index in 1..route.size {
+    from = previous_square(spot, route, index - 1)
+    if from == route[index] or not from.is_in_line_with(route[index]) { bends += 1 }
+  }
+
+  bends
+}
