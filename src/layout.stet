@@ -120,6 +120,10 @@ pub fn Layout.lift(edit self, arm: Size) {
   @routes[arm] = []
 }
 
+pub fn Layout.curled_arms(self) -> List<Size> {
+  List.filled_by(@routes.size, arm => Size(arm)).filter(arm => @routes[arm].is_empty())
+}
+
 pub fn Layout.arm_at(self, square: Square) -> Size? {
   @routes.find_where(route => route.has(square))
 }

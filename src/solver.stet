@@ -1,0 +1,119 @@
+// Finds a way to make every cluster safe, or shows by a full search that there is none.
+import ./area { Area }
+import ./eggs
+import ./grid { Spot, Square }
+import ./layout { Layout, Route }
+import ./routes { all_routes, fits }
+import ./water
+
+// Lays curled arms, none of them on the squares to avoid, until every cluster is safe. The mother
+// and the arms that are already laid stay where they are.
+pub fn finish(layout: Layout, avoiding: [Square] = []) -> Layout? {
+  claim if result is some(finished) { eggs.are_all_safe(finished) }
+
+  search = Search.new(layout, try layout.spot, Area.of(avoiding))
+  plan =
+    try search.complete(Plan.new(layout), List.filled_by(search.reaches.size, id => ReachId(id)))
+  var finished = layout
+  for arm, reach in plan.reach_by_arm {
+    if reach is some(id) {
+      finished.lay(arm, search.reaches[id].route) catch _ { panic("the solver broke a rule") }
+    }
+  }
+
+  if not eggs.are_all_safe(finished) { panic("the solver left a cluster unsafe") }
+  finished
+}
+
+// A route that is worth laying, with the clusters that it tends and the curled arms that it fits.
+type Reach { route: Route, area: Area, tends: Area, arms: List<Size> }
+
+// A position in `Search.reaches`.
+type ReachId = Size
+
+type Search { reaches: List<Reach>, eggs: List<Square>, entrance: Square }
+
+// The reaches that have been chosen so far, and what they leave.
+type Plan { open: Area, neglected: Area, reach_by_arm: List<ReachId?> }
+
+fn Plan.new(layout: Layout) -> Plan {
+  touched = Area.of(layout.routes.flat_map(route => route)).neighbors()
+  Plan {
+    open: Area.of(layout.den.squares().filter(square => water.is_open(layout, square))),
+    neglected: Area.of(layout.den.eggs).without(touched),
+    reach_by_arm: List.filled(layout.routes.size, none),
+  }
+}
+
+fn Search.new(layout: Layout, spot: Spot, avoided: Area) -> Search {
+  den = layout.den
+  Plan { open, neglected, .. } = Plan.new(layout)
+  curled = layout.curled_arms()
+  var reaches = List<Reach>()
+  for route in all_routes(spot, open.without(avoided), curled.map(arm => den.arms[arm])) {
+    area = Area.of(route)
+    tends = neglected.intersection(area.neighbors())
+
+    // A tip that tends nothing new is only in the way, so no solution is lost without it.
+    has_idle_tip = Area.of(route[..route.size - 1]).neighbors().has_all(tends)
+    if not has_idle_tip and open.without(area).waters(Area.of(den.eggs), den.entrance) {
+      arms = curled.filter(arm => fits(den.arms[arm], spot, route))
+      reaches.push(Reach { route, area, tends, arms })
+    }
+  }
+
+  // Trying short routes first gives tidy solutions.
+  reaches.sort_by(reach => reach.route.size)
+  Search { reaches, eggs: den.eggs, entrance: den.entrance }
+}
+
+// `choices` are the reaches that still lie in open water and tend a neglected cluster.
+fn Search.complete(self, plan: Plan, choices: [ReachId]) -> Plan? {
+  // More arms never bring water back.
+  if not plan.open.waters(Area.of(@eggs), @entrance) { return none }
+
+  neglected = @eggs.filter(egg => plan.neglected.has(egg))
+  hardest =
+    neglected.min_by(egg => choices.count(id => @reaches[id].tends.has(egg))) else return plan
+  for chosen in choices.filter(id => @reaches[id].tends.has(hardest)) {
+    next = @with_reach(copy plan, chosen) else continue
+    remaining = choices.filter(id => {
+      next.open.has_all(@reaches[id].area) and next.neglected.overlaps(@reaches[id].tends)
+    })
+
+    if @complete(next, remaining) is some(complete) { return complete }
+  }
+
+  none
+}
+
+// Returns none if no arm can be spared for the reach.
+fn Search.with_reach(self, take plan: Plan, id: ReachId) -> Plan? {
+  var asked = List<Size>()
+  if not @assign(id, edit plan.reach_by_arm, edit asked) { return none }
+  plan.open = plan.open.without(@reaches[id].area)
+  plan.neglected = plan.neglected.without(@reaches[id].tends)
+  plan
+}
+
+// Finds an arm for the reach, passing other reaches on to other arms if need be. This is bipartite
+// matching, and it spares the search from trying every order of the arms.
+fn Search.assign(
+  self,
+  id: ReachId,
+  edit reach_by_arm: List<ReachId?>,
+  edit asked: List<Size>,
+) -> Bool {
+  for arm in @reaches[id].arms {
+    if asked.has(arm) { continue }
+    asked.push(arm)
+    if reach_by_arm[arm] is some(held) and not @assign(held, edit reach_by_arm, edit asked) {
+      continue
+    }
+
+    reach_by_arm[arm] = id
+    return true
+  }
+
+  false
+}

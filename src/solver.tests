@@ -1,0 +1,37 @@
+import ./fixtures { cove, den_of, layout_of, squares }
+import ./model
+
+test "a cluster with one free side can't have both an arm and water" {
+  expect finish(layout_of(cove(), "d4", [])) is none
+}
+
+test "nothing can be laid before she sits" { expect finish(Layout.new(cove())) is none }
+
+test "it lays arms around the squares to avoid" {
+  picture = """
+    ....o.
+    ......
+    #####S
+    """
+  layout = layout_of(den_of(picture, [(3, 0)]), "a1", [])
+  expect finish(layout)?.routes == [squares("c1 d1")]
+  expect finish(layout, avoiding: squares("d1"))?.routes == [squares("c2 d2 e2")]
+  expect finish(layout, avoiding: squares("d1 e2")) is none
+}
+
+test "it finds a solution exactly when trying everything does" {
+  var solvable = 0
+  for seed in 0..300 {
+    layout = model.tiny_layout(seed)
+    solutions = model.every_solution(layout)
+    if finish(layout) is some(finished) {
+      expect solutions.has(finished)
+      solvable += 1
+    } else {
+      expect solutions.is_empty()
+    }
+  }
+
+  // Both answers have to be common, or this would show little.
+  expect 60 <= solvable <= 240
+}
