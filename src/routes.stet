@@ -1,4 +1,4 @@
-// Lists the ways in which an arm could lie.
+// Works out routes for arms: all that are possible, or the one that the player means.
 import ./area { Area }
 import ./den { Arm }
 import ./grid { Direction, Spot, Square }
@@ -25,4 +25,25 @@ pub fn fits(arm: Arm, spot: Spot, route: [Square]) -> Bool {
 // The route with one more square, in each direction that is free.
 fn steps_from(tip: Square, route: [Square], open: Area) -> List<Route> {
   tip.neighbors().filter(next => open.has(next) and not route.has(next)).map(next => route + [next])
+}
+
+pub data NotInLine { from: Square, to: Square }
+
+// The squares on the way from her body to each waypoint in turn, going straight between them.
+pub fn route_through(spot: Spot, waypoints: [Square]) -> Route {
+  var route = List<Square>()
+  for waypoint in waypoints {
+    var at = route.last() else spot.nearest(waypoint)
+    if not at.is_in_line_with(waypoint) { fail NotInLine { from: at, to: waypoint } }
+    while at != waypoint {
+      at = Square {
+        column: at.column + (waypoint.column - at.column).sign(),
+        row: at.row + (waypoint.row - at.row).sign(),
+      }
+
+      route.push(at)
+    }
+  }
+
+  route
 }

@@ -1,0 +1,85 @@
+// Reads the lines that the player types.
+import ./builder { DenSize }
+import ./grid { Square }
+
+// An arm is counted from 0 here, though the player counts from 1.
+pub type Command =
+  | sit(Square)
+  | lay(arm: Size, waypoints: List<Square>)
+  | lift(arm: Size)
+  | undo
+  | look
+  | solution
+  | new(size: DenSize?, number: u32?)
+  | help
+  | quit
+
+pub table Mistake | message: Str {
+  unknown         | "I don't know that command. Type help to see them all."
+  bad_sit         | "Name the top left square of her spot, as in: sit e4"
+  bad_arm         | "Give the arm's number, each square where it bends, and its tip, as in: arm 2 h4 h6"
+  bad_lift        | "Give the number of one arm, as in: lift 2"
+  bad_new         | "You may give small, medium or large, and a number up to 4294967295, as in: new large 7"
+}
+
+// Returns none for a blank line.
+pub fn parse(line: Str) -> Command? {
+  words = line.lower_ascii().replace(",", " ").words().map(word => "{word}")
+  verb = try words.first()
+  rest = words[1..]
+  match verb {
+    "sit" => :sit(parse_sit(rest) else fail Mistake.bad_sit)
+    "arm" => parse_lay(rest) else fail Mistake.bad_arm
+    "lift" => :lift(parse_lift(rest) else fail Mistake.bad_lift)
+    "new" => parse_new(rest) else fail Mistake.bad_new
+    _ if verb[0].is_digit() => parse_lay(words) else fail Mistake.bad_arm
+    _ if rest.is_empty() => one_word_command(verb) else fail Mistake.unknown
+    else => fail Mistake.unknown
+  }
+}
+
+table one_word_command(word: Str) -> Command? {
+  "undo"                  => :undo
+  "look"                  => :look
+  "solution"              => :solution
+  "help" or "?"           => :help
+  "quit" or "q" or "exit" => :quit
+  else                    => none
+}
+
+fn parse_sit(words: [Text]) -> Square? {
+  [name] = words else return none
+  Square.parse(name)
+}
+
+fn parse_lay(words: [Text]) -> Command? {
+  if words.size < 2 { return none }
+  var waypoints = List<Square>()
+  for name in words[1..] { waypoints.push(try Square.parse(name)) }
+  :lay(try parse_arm(words[0]), waypoints)
+}
+
+fn parse_lift(words: [Text]) -> Size? {
+  [number] = words else return none
+  parse_arm(number)
+}
+
+fn parse_arm(word: Str) -> Size? {
+  number = try word.to_u64()
+  Size.of(try number.checked_sub(1))
+}
+
+fn parse_new(words: [Text]) -> Command? {
+  var size: DenSize? = none, number: u32? = none
+  for word in words {
+    if size is none and DenSize.from_name(word) is some(named) {
+      size = named
+    } else if number is none {
+      number = try u32.of(try word.to_u64())
+    } else {
+      return none
+    }
+  }
+
+  :new(size, number)
+}

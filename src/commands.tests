@@ -1,0 +1,24 @@
+import ./fixtures { at, squares }
+
+test "each command" {
+  expect parse("sit e4") == :sit(at("e4"))
+  expect parse("arm 2 h4 h6") == :lay(1, squares("h4 h6"))
+  expect parse("lift 1") == :lift(0)
+  expect parse("new") == :new(none, none)
+  expect parse(each("new large 7", "new 7 large")) == :new(:large, 7)
+  expect parse("new 4294967295") == :new(none, 4294967295)
+  expect parse(each("quit", "q", "exit")) == :quit
+}
+
+test "case, commas, spaces and the word arm don't matter" {
+  expect parse(each("  ARM 2 H4,H6 ", "2\th4, h6")) == :lay(1, squares("h4 h6"))
+  expect parse(each("", " \t", ",")) is none
+}
+
+test "a mistake names the command that it's in" {
+  expect parse(each("sit", "sit z9", "sit a1 a2")) fails :bad_sit
+  expect parse(each("arm", "arm 1", "1", "arm 0 a1", "arm -1 a1", "1 a1 x")) fails :bad_arm
+  expect parse(each("lift", "lift 0", "lift 1 2", "lift 99999999999999999999")) fails :bad_lift
+  expect parse(each("new huge", "new 1 2", "new small large", "new 4294967296")) fails :bad_new
+  expect parse(each("swim", "undo 2", "é")) fails :unknown
+}
