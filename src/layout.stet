@@ -6,14 +6,14 @@ import ./grid { Spot, Square }
 pub type Route = List<Square>
 
 pub type Layout {
-  pub readonly den: Den,
+  pub readonly den: Frozen<Den>,  // Shared, since undo keeps a Layout for every move.
   pub readonly spot: Spot?,
   pub readonly routes: List<Route>,
 }
   claim @routes.size == @den.arms.size
   // Each arm that is laid starts at her one spot, and keeps to the water and to its own limits.
   claim every arm, route in @routes {
-    route.is_empty() or (@spot is some(spot) and is_legal(@den, spot, @den.arms[arm], route))
+    route.is_empty() or (@spot is some(spot) and is_legal(@den.value, spot, @den.arms[arm], route))
   }
   // No two arms share a square. As arms only step across sides, that also rules out crossing.
   claim every arm, route in @routes { is_clear(@routes, arm, route) }
@@ -68,10 +68,10 @@ pub type Refusal =
   | too_bent(needed: Int, limit: Int)
 
 pub fn Layout.new(take den: Den) -> Layout {
-  claim identical(result.den, old den) and result.spot is none
+  claim identical(result.den.value, old den) and result.spot is none
 
   routes = List.filled(den.arms.size, List<Square>())
-  Layout { den, spot: none, routes }
+  Layout { den: Frozen.of(den), spot: none, routes }
 }
 
 // Moves her to the spot, with every arm curled up.
@@ -95,7 +95,7 @@ pub fn Layout.lay(edit self, arm: Size, route: [Square]) {
   claim succeeds
     == (@spot is some(seat)
       and arm < @den.arms.size
-      and is_legal(@den, seat, @den.arms[arm], route)
+      and is_legal(@den.value, seat, @den.arms[arm], route)
       and is_clear(old @routes, arm, route))
   claim if succeeds { @routes[arm] == route }
   claim every other, laid in old @routes { other == arm or @routes[other] == laid }
@@ -104,7 +104,7 @@ pub fn Layout.lay(edit self, arm: Size, route: [Square]) {
 
   spot = @spot else fail Refusal.not_seated
   limits = @den.arms.get(arm) else fail Refusal.no_such_arm
-  check_route(@den, spot, limits, route)
+  check_route(@den.value, spot, limits, route)
   check_clear(@routes, arm, route)
   @routes[arm] = copy route
 }

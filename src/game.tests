@@ -1,0 +1,78 @@
+import ./builder { DenSize }
+import ./fixtures { cove, layout_of, squares }
+
+fn Game.enter(edit self, line: Str) -> Text {
+  :say(text) = @respond(line) else panic("no reply")
+  text
+}
+
+// The commands that lay the arrangement that the den was built around.
+fn Game.winning_moves(self) -> List<Text> {
+  spot = @puzzle.solution.spot else panic("she isn't seated")
+  var moves: List<Text> = ["sit {spot.corner}"]
+  for arm, route in @puzzle.solution.routes { moves.push("arm {arm + 1} {view.names(route)}") }
+  moves
+}
+
+test "a den can be played to the end, and taken back move by move" {
+  var game = Game.new(Puzzle.new(each(DenSize.all), 1))
+  var screens: List<Text> = [game.status()]
+  for move in game.winning_moves() {
+    screens.push(game.enter(move))
+    _ = game.enter(move)  // This changes nothing, so it leaves nothing to undo.
+  }
+
+  expect screens.pop() is some(last) and last.ends_with(wording.victory)
+  expect not screens[1].contains(wording.victory)
+  for screen in reverse screens { expect game.enter("undo") == screen }
+  expect game.enter("undo") == "There is no move to take back."
+}
+
+test "mistakes and questions leave the game as it was" {
+  var game = Game.new(Puzzle.new(:small, 1))
+  expect game.enter("arm 1 b2") == "Pick her spot first, with sit."
+  _ = game.enter(game.winning_moves()[0])
+  before = game
+  (line, reply) = each(
+    ("sit a1", "She needs 2x2"),
+    ("sit p16", "She needs 2x2"),
+    ("arm 1 a1", "a1 isn't straight on"),
+    ("lift 5", "arms 1 to 4"),
+    ("swim", "Type help"),
+    ("help", "lift 2"),
+    ("look", "Den: small 1"),
+    ("solution", "Safe: 6 of 6"),
+  )
+
+  expect game.enter(line).contains(reply)
+  expect game == before
+}
+
+test "an arm that never leaves her body is refused" {
+  expect traced(layout_of(cove(), "b2", []), 0, squares("c2")) fails Refusal.under_mother(_)
+}
+
+test "new keeps the size and counts on, unless it's told otherwise" {
+  var game = Game.new(Puzzle.new(:small, 4294967295))
+  expect game.enter("new").starts_with("Den: small 0\n")
+  expect game.enter("new medium").starts_with("Den: medium 1\n")
+  _ = game.enter(game.winning_moves()[0])
+  _ = game.enter("new 40")
+  expect game == Game.new(Puzzle.new(:medium, 40))
+}
+
+type Typed = sit(Square) | arm(u8, List<Square>) | lift(u8) | undo | noise(Text)
+
+test "nothing that is typed crashes the game" (lines: List<Typed>) {
+  var game = Game.new(Puzzle.new(:small, 1))
+  _ = game.enter(game.winning_moves()[0])
+  for line in lines {
+    _ = game.respond(match line {
+      :sit(square) => "sit {square}"
+      :arm(arm, waypoints) => "arm {arm} {view.names(waypoints)}"
+      :lift(arm) => "lift {arm}"
+      :undo => "undo"
+      :noise(text) => text
+    })
+  }
+}

@@ -1,0 +1,52 @@
+// What the game says, apart from the picture of the den.
+import ./den { Den }
+import ./layout { Refusal }
+
+pub const welcome = """
+  AN ARM FOR EVERY EGG
+  Pick the mother's spot, then lay her arms so that every cluster of eggs
+  touches an arm and also touches fresh water from the sea.
+  """
+
+pub const first_steps =
+  "She fills 2x2 squares. Type sit and the top left one, or help for the rules."
+
+pub const victory = "Every cluster is safe, and her long vigil begins. Type new for another den."
+
+pub const help = """
+  The mother fills 2x2 squares of water, and each arm starts at one of her sides.
+  An arm may be shorter or straighter than its limits, or stay curled up.
+  Arms never cross or share a square, and nothing counts diagonally.
+  A cluster is safe when any part of an arm touches it, and so does fresh water.
+  Rock, eggs, the mother and her arms all stop the water.
+
+    sit e4        seat her with her top left on e4, and curl up every arm
+    arm 2 h4 h6   lay arm 2 straight out to h4, then bend it to end on h6
+    2 h4 h6       the same, for short
+    lift 2        curl up arm 2
+    undo          take back a move
+    look          draw the den again
+    solution      show the arrangement that the den was built around
+    new           go on to the next den
+    new large 7   pick a size (small, medium or large), a number, or both
+    quit          leave
+  """
+
+pub fn refusal(den: Den, reason: Refusal) -> Text {
+  match reason {
+    :no_room => "She needs 2x2 squares of water, with the one that you name at the top left."
+    :not_seated => "Pick her spot first, with sit."
+    :no_such_arm => "In this den she uses arms 1 to {den.arms.size}."
+    :gap(square) => "The arm isn't joined up at {square}."
+    :not_water(square) if not den.contains(square) => "{square} is outside the den."
+    :not_water(square) if den.eggs.has(square) =>
+      "There are eggs on {square}. Lay the arm beside them."
+    :not_water(square) => "There is rock on {square}."
+    :under_mother(square) => "She is sitting on {square}."
+    :crosses_itself(square) => "The arm would cross itself on {square}."
+    :taken(square, arm) => "Arm {arm + 1} already lies on {square}."
+    :too_long(needed, limit) => "That takes {needed} squares, and this arm's length is {limit}."
+    :too_bent(needed, limit) =>
+      "That takes {needed.with_noun("bend", "bends")}, and this arm's limit is {limit}."
+  }
+}
