@@ -45,8 +45,14 @@ fn try_draft(size: DenSize, edit rng: Rng) -> Draft? {
   open = Area.of(den.squares().filter(square => den.is_water(square) and not spot.covers(square)))
   var draft = Draft { den, spot, routes: [], open }
   draft.add_rock(boulder_percent, edit rng)
-  for _ in 0..size.arms { draft = try draft.with_random_arm(size, edit rng) }
-  for _ in size.arms..size.clusters { draft = try draft.with_side_cluster(edit rng) }
+  for _ in 0..size.arms {
+    if not draft.add_random_arm(size, edit rng) { return none }
+  }
+
+  for _ in size.arms..size.clusters {
+    if not draft.add_side_cluster(edit rng) { return none }
+  }
+
   draft.add_rock(infill_percent, edit rng)
   draft.fill_sealed_pockets()
   draft
@@ -91,19 +97,20 @@ fn random_spot(size: DenSize, edit rng: Rng) -> Spot {
   Spot { corner: Square { column, row } }
 }
 
-fn Draft.with_random_arm(self, size: DenSize, edit rng: Rng) -> Draft? {
+// Returns false if there is no room for an arm of any length.
+fn Draft.add_random_arm(edit self, size: DenSize, edit rng: Rng) -> Bool {
   var lengths = List.filled_by(size.longest_arm - shortest_arm + 1, extra => shortest_arm + extra)
   rng.shuffle(edit lengths)
   for length in lengths {
     arm = Arm { length, bends: length / 4 + rng.below(2) }
-    if @with_arm(arm, edit rng) is some(draft) { return draft }
+    if @add_arm(arm, edit rng) { return true }
   }
 
-  none
+  false
 }
 
 // Adds an arm that uses all of its length and bends, with a cluster that only its tip touches.
-fn Draft.with_arm(self, arm: Arm, edit rng: Rng) -> Draft? {
+fn Draft.add_arm(edit self, arm: Arm, edit rng: Rng) -> Bool {
   var routes = all_routes(@spot, @open, [arm])
   routes.retain(route => is_stretched_out(arm, @spot, route))
   rng.shuffle(edit routes)
@@ -113,13 +120,14 @@ fn Draft.with_arm(self, arm: Arm, edit rng: Rng) -> Draft? {
     tended = @arm_area().union(Area.of(route[..tip])).neighbors()
     places = route[tip].neighbors().filter(egg => not tended.has(egg) and @can_nest(egg, open))
     if rng.choice(places) is some(egg) {
-      var draft = Draft { ..self, routes: @routes + [route], open }
-      draft.nest(egg)
-      return draft
+      @routes.push(route)
+      @open = open
+      @nest(egg)
+      return true
     }
   }
 
-  none
+  false
 }
 
 // An arm that winds around her would leave the others no way out, so each step has to lead away.
@@ -129,7 +137,7 @@ fn is_stretched_out(arm: Arm, spot: Spot, route: [Square]) -> Bool {
 }
 
 // Adds a cluster along an arm, which then has more than one to tend.
-fn Draft.with_side_cluster(take self, edit rng: Rng) -> Draft? {
+fn Draft.add_side_cluster(edit self, edit rng: Rng) -> Bool {
   beside_arms = @arm_area().neighbors()
   places = @den.squares().filter(square => {
     beside_arms.has(square)
@@ -137,8 +145,8 @@ fn Draft.with_side_cluster(take self, edit rng: Rng) -> Draft? {
       and @can_nest(square, @open)
   })
 
-  @nest(try rng.choice(places))
-  self
+  @nest(rng.choice(places) else return false)
+  true
 }
 
 fn Draft.arm_area(self) -> Area { Area.of(@routes.flat_map(route => route)) }
