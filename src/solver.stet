@@ -25,6 +25,13 @@ pub fn finish(layout: Layout, avoiding: [Square] = []) -> Layout? {
   finished
 }
 
+// Starts over from a spot where the mother fits.
+pub fn solve_from(layout: Layout, spot: Spot) -> Layout? {
+  var seated = copy layout
+  seated.sit(spot) catch _ { panic("she doesn't fit there") }
+  finish(seated)
+}
+
 // A route that is worth laying, with the clusters that it tends and the curled arms that it fits.
 type Reach { route: Route, area: Area, tends: Area, arms: List<Size> }
 
