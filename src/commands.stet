@@ -9,6 +9,7 @@ pub type Command =
   | lift(arm: Size)
   | undo
   | look
+  | hint
   | solution
   | new(size: DenSize?, number: u32?)
   | help
@@ -41,6 +42,7 @@ pub fn parse(line: Str) -> Command? {
 table one_word_command(word: Str) -> Command? {
   "undo"                  => :undo
   "look"                  => :look
+  "hint"                  => :hint
   "solution"              => :solution
   "help" or "?"           => :help
   "quit" or "q" or "exit" => :quit

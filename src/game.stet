@@ -2,13 +2,19 @@
 import ./commands { Command, Mistake }
 import ./eggs
 import ./grid { Spot, Square }
+import ./hints
 import ./layout { Layout, Refusal }
 import ./puzzle { Puzzle }
 import ./routes { NotInLine, route_through }
 import ./view
 import ./wording
 
-pub type Game { puzzle: Puzzle, layout: Layout, earlier: List<Layout> = [] }
+pub type Game {
+  puzzle: Puzzle,
+  layout: Layout,
+  earlier: List<Layout> = [],
+  was_hinted: Bool = false,  // Whether a hint has been given since the last move.
+}
   // The den in play is always the one that the puzzle has a solution for.
   claim identical(@layout.den, @puzzle.solution.den)
   claim every layout in @earlier { identical(layout.den, @puzzle.solution.den) }
@@ -42,6 +48,7 @@ fn Game.obey(edit self, command: Command) -> Reply {
     :lift(arm) => @play(lifted(@layout, arm))
     :undo => @undo()
     :look => @look()
+    :hint => @hint()
     :solution =>
       "{view.describe(@puzzle.solution)}\nThat is one way. Type look to see your own again."
     :new(size, number) => {
@@ -74,13 +81,26 @@ fn lifted(take layout: Layout, arm: Size) -> Layout {
 fn Game.play(edit self, take next: Layout) -> Text {
   proved require identical(next.den, @layout.den)
 
-  if next != @layout { @earlier.push(replace(edit @layout, next)) }
+  if next != @layout {
+    @earlier.push(replace(edit @layout, next))
+    @was_hinted = false
+  }
+
   @status()
 }
 
 fn Game.undo(edit self) -> Text {
   @layout = @earlier.pop() else return "There is no move to take back."
+  @was_hinted = false
   @status()
+}
+
+// The first hint is a nudge, and asking again gives the move.
+fn Game.hint(edit self) -> Text {
+  hint = hints.suggest(@layout)
+  advice = if @was_hinted { wording.answer(@layout, hint) } else { wording.nudge(@layout, hint) }
+  @was_hinted = true
+  if hint is :passage(squares, _) { "{view.describe(@layout, squares)}\n{advice}" } else { advice }
 }
 
 fn Game.look(self) -> Text {

@@ -76,3 +76,35 @@ test "nothing that is typed crashes the game" (lines: List<Typed>) {
     })
   }
 }
+
+test "following the hints wins, from no spot or any, with an arm laid anyhow" {
+  fresh = Game.new(Puzzle.new(each(DenSize.small, DenSize.medium), u32(each(0..2))))
+  var starts: List<Game> = [fresh]
+  for spot in fresh.layout.den.spots() {
+    var game = copy fresh
+    _ = game.enter("sit {spot.corner}")
+    for side in spot.corner.neighbors() { _ = game.enter("arm 4 {side}") }
+    starts.push(game)
+  }
+
+  for edit game in starts {
+    var moves = 0
+    while game.enter("hint") != wording.victory {
+      for line in game.enter("hint").lines() {
+        if line.strip_prefix("Try: ") is some(move) { expect game.enter(move).contains("Safe: ") }
+      }
+
+      moves += 1
+      expect moves <= game.layout.routes.size + 1
+    }
+  }
+}
+
+test "after a move or an undo, the next hint is only a nudge again" {
+  var game = Game.new(Puzzle.new(:small, 1))
+  for line in [game.winning_moves()[0], "undo", "new"] {
+    expect not game.enter("hint").contains("Try: ")
+    expect game.enter("hint").contains("Try: ")
+    _ = game.enter(line)
+  }
+}

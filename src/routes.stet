@@ -2,7 +2,7 @@
 import ./area { Area }
 import ./den { Arm }
 import ./grid { Direction, Spot, Square }
-import ./layout { Route, count_bends }
+import ./layout { Route, count_bends, previous_square }
 
 // Every route from the spot through open water that at least one of the arms could follow.
 pub fn all_routes(spot: Spot, open: Area, arms: [Arm]) -> List<Route> {
@@ -46,4 +46,16 @@ pub fn route_through(spot: Spot, waypoints: [Square]) -> Route {
   }
 
   route
+}
+
+// The squares where the route bends, and its tip.
+pub fn waypoints_of(spot: Spot, route: [Square]) -> List<Square> {
+  var waypoints = List<Square>()
+  for index, square in route {
+    from = previous_square(spot, route, index)
+    goes_straight_on = route.get(index + 1) is some(next) and from.is_in_line_with(next)
+    if not goes_straight_on { waypoints.push(square) }
+  }
+
+  waypoints
 }

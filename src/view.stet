@@ -9,15 +9,17 @@ pub const legend = """
   (o) neglected eggs   (x) smothered eggs   (@) safe eggs
   """
 
-pub fn describe(layout: Layout) -> Text {
-  "{picture(layout)}\n{arm_table(layout)}\n{egg_report(eggs.survey(layout))}"
+// The squares of the passage are drawn as stars.
+pub fn describe(layout: Layout, passage: [Square] = []) -> Text {
+  "{picture(layout, passage)}\n{arm_table(layout)}\n{egg_report(eggs.survey(layout))}"
 }
 
 pub fn names(squares: [Square]) -> Text { squares.map(square => "{square}").join(" ") }
 
-fn picture(layout: Layout) -> Text {
+fn picture(layout: Layout, passage: [Square]) -> Text {
   den = layout.den
-  tiles = draw_tiles(layout)
+  var tiles = draw_tiles(layout)
+  for square in passage { tiles[square] = "***" }
   var text = "  "
   for column in 0..den.width { text += "  {column_letter(column)}" }
   for row in 0..den.height {

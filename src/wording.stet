@@ -1,6 +1,9 @@
 // What the game says, apart from the picture of the den.
 import ./den { Den }
-import ./layout { Refusal }
+import ./hints { Hint }
+import ./layout { Layout, Refusal }
+import ./routes { waypoints_of }
+import ./view
 
 pub const welcome = """
   AN ARM FOR EVERY EGG
@@ -26,6 +29,7 @@ pub const help = """
     lift 2        curl up arm 2
     undo          take back a move
     look          draw the den again
+    hint          get a nudge, and ask again for the move itself
     solution      show the arrangement that the den was built around
     new           go on to the next den
     new large 7   pick a size (small, medium or large), a number, or both
@@ -48,5 +52,34 @@ pub fn refusal(den: Den, reason: Refusal) -> Text {
     :too_long(needed, limit) => "That takes {needed} squares, and this arm's length is {limit}."
     :too_bent(needed, limit) =>
       "That takes {needed.with_noun("bend", "bends")}, and this arm's limit is {limit}."
+  }
+}
+
+pub fn nudge(layout: Layout, hint: Hint) -> Text {
+  clue = match hint {
+    :solved => return victory
+    :sit(spot) => {
+      bad_news = if layout.spot is none { "" } else { "She can't save every cluster from here. " }
+      "{bad_news}There is a good spot in rows {spot.corner.row + 1} and {spot.corner.row + 2}."
+    }
+    :lift(_) => "The spot is good, but the den can't be finished with the arms as they lie."
+    :passage(squares, _) =>
+      "To finish from here, an arm must use the passage at {view.names(squares)} (***)."
+    :free_choice(_) => "No passage is forced: there is more than one way to finish from here."
+  }
+
+  "{clue}\nType hint again for the move."
+}
+
+// Ends with a command that the player can type.
+pub fn answer(layout: Layout, hint: Hint) -> Text {
+  match hint {
+    :solved => victory
+    :sit(spot) => "Try: sit {spot.corner}"
+    :lift(arms) => arms.map(arm => "Try: lift {arm + 1}").join("\n")
+    :passage(_, move) | :free_choice(move) => {
+      spot = layout.spot else panic("an arm was suggested before she sat")
+      "Try: arm {move.arm + 1} {view.names(waypoints_of(spot, move.route))}"
+    }
   }
 }
