@@ -21,12 +21,10 @@ pub type Hint =
 pub fn suggest(layout: Layout) -> Hint {
   if eggs.are_all_safe(layout) { return :solved }
   if solver.finish(layout) is some(finished) { return next_step(layout, finished) }
-  if layout.spot is some(spot) and solver.solve_from(layout, spot) is not none {
-    return :lift(misplaced_arms(layout))
-  }
 
-  good_spot = layout.den.spots().first_where(spot => solver.solve_from(layout, spot) is not none)
-  :sit(good_spot else panic("the den has no solution"))
+  good_spots = layout.openings().filter_map(opening => solver.finish(opening)?.spot)
+  if layout.spot is some(spot) and good_spots.has(spot) { return :lift(misplaced_arms(layout)) }
+  :sit(good_spots.first() else panic("the den has no solution"))
 }
 
 fn is_needed(layout: Layout, square: Square) -> Bool {

@@ -56,7 +56,7 @@ test "each kind of hint is true of every solution that trying everything finds" 
   var kinds = Set<Text>()
   for seed in 0..500 {
     layout = tiny_layout(seed)
-    if layout.den.spots().any(spot => solver.solve_from(layout, spot) is not none) {
+    if layout.openings().any(opening => solver.finish(opening) is not none) {
       kinds.add(check_hint(layout))
     }
   }

@@ -120,6 +120,15 @@ pub fn Layout.lift(edit self, arm: Size) {
   @routes[arm] = []
 }
 
+// A new start from each spot where she fits.
+pub fn Layout.openings(self) -> List<Layout> {
+  @den.spots().map(spot => {
+    var seated = copy self
+    seated.sit(spot) catch _ { panic("she fits in each of the den's spots") }
+    seated
+  })
+}
+
 pub fn Layout.curled_arms(self) -> List<Size> {
   List.filled_by(@routes.size, arm => Size(arm)).filter(arm => @routes[arm].is_empty())
 }

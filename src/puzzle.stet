@@ -3,6 +3,10 @@ import random
 import ./builder { DenSize }
 import ./eggs
 import ./layout { Layout }
+import ./solver
+
+// How many dens are built for each one that is played.
+const candidates = 16
 
 pub type Puzzle {
   pub readonly size: DenSize,
@@ -15,5 +19,29 @@ pub type Puzzle {
 
 pub fn Puzzle.new(size: DenSize, number: u32) -> Puzzle {
   var rng = random.new(number)
-  Puzzle { size, number, solution: builder.build(size, edit rng) }
+  dens = List.filled_by(candidates, _ => builder.build(size, edit rng))
+  ratings = dens.map(den => ease(den))
+  hardest = ratings.find_min_by(rating => rating) else panic("no den was built")
+  Puzzle { size, number, solution: dens[hardest] }
+}
+
+// What makes a den dull, with the worst faults first.
+type Ease { has_no_trap: Bool, spare_arms: Int, good_spots: Int }
+
+Ease is Ordered
+
+fn ease(solution: Layout) -> Ease {
+  openings = solution.openings()
+  wins = openings.filter_map(opening => solver.finish(opening))
+  Ease {
+    has_no_trap: not openings.any(opening => is_trap(opening)),
+    spare_arms: wins.map(win => win.curled_arms().size).max()
+      else panic("the solver missed a solution"),
+    good_spots: wins.size,
+  }
+}
+
+// Whether the obvious way to touch every cluster from here smothers one.
+fn is_trap(opening: Layout) -> Bool {
+  solver.finish_carelessly(opening) is some(careless) and not eggs.are_all_safe(careless)
 }

@@ -11,25 +11,29 @@ import ./water
 pub fn finish(layout: Layout, avoiding: [Square] = []) -> Layout? {
   claim if result is some(finished) { eggs.are_all_safe(finished) }
 
-  search = Search.new(layout, try layout.spot, Area.of(avoiding))
-  plan =
-    try search.complete(Plan.new(layout), List.filled_by(search.reaches.size, id => ReachId(id)))
-  var finished = layout
-  for arm, reach in plan.reach_by_arm {
-    if reach is some(id) {
-      finished.lay(arm, search.reaches[id].route) catch _ { panic("the solver broke a rule") }
-    }
-  }
-
+  finished = try arrange(layout, avoided: Area.of(avoiding), watered: Area.of(layout.den.eggs))
   if not eggs.are_all_safe(finished) { panic("the solver left a cluster unsafe") }
   finished
 }
 
-// Starts over from a spot where the mother fits.
-pub fn solve_from(layout: Layout, spot: Spot) -> Layout? {
-  var seated = copy layout
-  seated.sit(spot) catch _ { panic("she doesn't fit there") }
-  finish(seated)
+// Touches every cluster, as a player might who has forgotten about the water.
+pub fn finish_carelessly(layout: Layout) -> Layout? {
+  arrange(layout, avoided: Area.new(), watered: Area.new())
+}
+
+// Touches every cluster, and leaves fresh water to those in `watered`.
+fn arrange(layout: Layout, avoided: Area, watered: Area) -> Layout? {
+  search = Search.new(layout, try layout.spot, avoided, watered)
+  choices = List.filled_by(search.reaches.size, id => ReachId(id))
+  plan = try search.complete(Plan.new(layout), choices)
+  var arranged = layout
+  for arm, reach in plan.reach_by_arm {
+    if reach is some(id) {
+      arranged.lay(arm, search.reaches[id].route) catch _ { panic("the solver broke a rule") }
+    }
+  }
+
+  arranged
 }
 
 // A route that is worth laying, with the clusters that it tends and the curled arms that it fits.
@@ -38,7 +42,7 @@ type Reach { route: Route, area: Area, tends: Area, arms: List<Size> }
 // A position in `Search.reaches`.
 type ReachId = Size
 
-type Search { reaches: List<Reach>, eggs: List<Square>, entrance: Square }
+type Search { reaches: List<Reach>, eggs: List<Square>, watered: Area, entrance: Square }
 
 // The reaches that have been chosen so far, and what they leave.
 type Plan { open: Area, neglected: Area, reach_by_arm: List<ReachId?> }
@@ -52,7 +56,7 @@ fn Plan.new(layout: Layout) -> Plan {
   }
 }
 
-fn Search.new(layout: Layout, spot: Spot, avoided: Area) -> Search {
+fn Search.new(layout: Layout, spot: Spot, avoided: Area, watered: Area) -> Search {
   den = layout.den
   Plan { open, neglected, .. } = Plan.new(layout)
   curled = layout.curled_arms()
@@ -63,7 +67,7 @@ fn Search.new(layout: Layout, spot: Spot, avoided: Area) -> Search {
 
     // A tip that tends nothing new is only in the way, so no solution is lost without it.
     has_idle_tip = Area.of(route[..route.size - 1]).neighbors().has_all(tends)
-    if not has_idle_tip and open.without(area).waters(Area.of(den.eggs), den.entrance) {
+    if not has_idle_tip and open.without(area).waters(watered, den.entrance) {
       arms = curled.filter(arm => fits(den.arms[arm], spot, route))
       reaches.push(Reach { route, area, tends, arms })
     }
@@ -71,13 +75,13 @@ fn Search.new(layout: Layout, spot: Spot, avoided: Area) -> Search {
 
   // Trying short routes first gives tidy solutions.
   reaches.sort_by(reach => reach.route.size)
-  Search { reaches, eggs: den.eggs, entrance: den.entrance }
+  Search { reaches, eggs: den.eggs, watered, entrance: den.entrance }
 }
 
 // `choices` are the reaches that still lie in open water and tend a neglected cluster.
 fn Search.complete(self, plan: Plan, choices: [ReachId]) -> Plan? {
   // More arms never bring water back.
-  if not plan.open.waters(Area.of(@eggs), @entrance) { return none }
+  if not plan.open.waters(@watered, @entrance) { return none }
 
   neglected = @eggs.filter(egg => plan.neglected.has(egg))
   hardest =

@@ -2,7 +2,10 @@ import ./fixtures { cove, den_of, layout_of, squares }
 import ./model
 
 test "a cluster with one free side can't have both an arm and water" {
-  expect finish(layout_of(cove(), "d4", [])) is none
+  layout = layout_of(cove(), "d4", [])
+  expect finish(layout) is none
+  expect finish_carelessly(layout) is some(careless)
+    and eggs.survey(careless).all(cluster => cluster.has_arm)
 }
 
 test "nothing can be laid before she sits" { expect finish(Layout.new(cove())) is none }
