@@ -19,10 +19,20 @@ pub type Puzzle {
 
 pub fn Puzzle.new(size: DenSize, number: u32) -> Puzzle {
   var rng = random.new(number)
-  dens = List.filled_by(candidates, _ => builder.build(size, edit rng))
-  ratings = dens.map(den => ease(den))
-  hardest = ratings.find_min_by(rating => rating) else panic("no den was built")
-  Puzzle { size, number, solution: dens[hardest] }
+  var hardest = builder.build(size, edit rng)
+  var least_ease = ease(hardest)
+  for _ in 1..candidates {
+    invariant eggs.are_all_safe(hardest)
+
+    candidate = builder.build(size, edit rng)
+    candidate_ease = ease(candidate)
+    if candidate_ease < least_ease {
+      hardest = candidate
+      least_ease = candidate_ease
+    }
+  }
+
+  Puzzle { size, number, solution: hardest }
 }
 
 // What makes a den dull, with the worst faults first.
