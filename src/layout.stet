@@ -18,6 +18,10 @@ pub type Layout {
   // No two arms share a square. As arms only step across sides, that also rules out crossing.
   claim every arm, route in @routes { is_clear(@routes, arm, route) }
   claim if @spot is some(spot) { @den.has_room(spot) }
+  // No cluster is ever crushed, by her body or by an arm.
+  claim every egg in @den.eggs {
+    not (@spot is some(spot) and spot.covers(egg)) and every route in @routes { not route.has(egg) }
+  }
 
 pub spec fn is_legal(den: Den, spot: Spot, arm: Arm, route: [Square]) -> Bool {
   1 <= route.size <= arm.length
