@@ -2,14 +2,26 @@
 # Plays the largest dens in the built program, $PROGRAM. It runs in an empty folder.
 set -eu
 
-# Each run replays the moves so far and asks for the next, so a den has to be the same every time.
+# Reads the game's output, and types whatever the hints suggest until it has won.
+follow_hints() {
+  printf 'hint\nhint\n'
+  while read -r line; do
+    case $line in
+      'Try: '*) echo "${line#Try: }" | tee -a moves; printf 'hint\nhint\n' ;;
+      'Every cluster is safe'*) break ;;
+    esac
+    [ "$(wc -l < moves)" -le 9 ] || break
+  done
+  echo quit
+  cat > /dev/null
+}
+
+mkfifo replies
 for den in 0 7 4294967295; do
   : > moves
-  for _ in spot 1 2 3 4 5 6 7 8; do
-    { cat moves; echo hint; echo hint; } | "$PROGRAM" --size large --den "$den" > out
-    sed -n 's/^Try: //p' out >> moves
-  done
+  follow_hints < replies | "$PROGRAM" --size large --den "$den" > replies
 
+  # The same moves have to win in another run.
   "$PROGRAM" --size large --den "$den" < moves > out
   grep -q 'Safe: 13 of 13' out || { echo "the hints didn't win den $den"; exit 1; }
 done
