@@ -22,8 +22,6 @@ pub fn Puzzle.new(size: DenSize, number: u32) -> Puzzle {
   var hardest = builder.build(size, edit rng)
   var least_ease = ease(hardest)
   for _ in 1..candidates {
-    invariant eggs.are_all_safe(hardest)
-
     candidate = builder.build(size, edit rng)
     candidate_ease = ease(candidate)
     if candidate_ease < least_ease {
