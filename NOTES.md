@@ -14,3 +14,14 @@
 6. A hint never lies: if it says that an arm must use a passage, there is no way to finish without it.
 
 ## Other rules
+- Squares touch only along a side. Neither arms nor water go diagonally.
+- Rock, eggs, arms and the mother all stop water. Her body tends no eggs.
+- A move that smothers eggs is allowed, even one that covers the entrance.
+- An arm's length doesn't count her body. A turn on the square at her side counts as a bend.
+- Laying an arm that is already laid replaces its whole route.
+- A cluster that has neither an arm nor water is in both lists, and is drawn as smothered.
+- Any safe arrangement wins, not just the one that the den was built around. Play may go on after a win.
+- A hint takes the spot and the laid arms as fixed, so an arm that stops short may be called misplaced. It names at most three squares of a passage. A second hint, with no move between, gives the move.
+- `solution` shows an arrangement, and leaves the player's own as it is.
+- A size and a number always give the same den. `new` keeps the size and takes the next number unless it's told otherwise, and can't be undone. Nothing is saved.
+- The program exits with 0 after `quit` or the end of its input, 1 if the input can't be read, and 2 for a wrong option.
