@@ -108,3 +108,35 @@ test "after a move or an undo, the next hint is only a nudge again" {
     _ = game.enter(line)
   }
 }
+
+test "what the hints say before she sits, on a bad spot and in a lost position" {
+  (moves, clue, answer) = each(
+    ("", "There is a good spot in rows 3 and 4.", "Try: sit h3"),
+    (
+      "sit c5",
+      "She can't save every cluster from here. There is a good spot in rows 3 and 4.",
+      "Try: sit h3",
+    ),
+    (
+      "sit h3\narm 4 b3\narm 1 e4",
+      "The spot is good, but the den can't be finished with the arms as they lie.",
+      "Try: lift 4",
+    ),
+  )
+
+  var game = Game.new(Puzzle.new(:small, 3))
+  for move in moves.lines() { _ = game.enter(move) }
+  expect game.enter("hint") == "{clue}\nType hint again for the move."
+  expect game.enter("hint") == answer
+}
+
+test "both hints put stars on the passage, and nowhere else" {
+  var game = Game.new(Puzzle.new(:small, 3))
+  starred = game.enter("sit h3").replace(" 3 ███ ~  ~  ~  ~  ~ ", " 3 ███ ~  ~ *********")
+  expect game.enter("hint") == """
+    {starred}
+    To finish from here, an arm must use the passage at f3 e3 d3 (***).
+    Type hint again for the move.
+    """
+  expect game.enter("hint") == "{starred}\nTry: arm 4 c3 c2"
+}
