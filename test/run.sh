@@ -33,3 +33,8 @@ done
   awk 'NR == 2 { printf "%s", $0; for (i = 0; i < 200000; i++) printf " %s", $NF; print "" }' moves
 } | "$PROGRAM" --size large --den "$den" > out
 tail -n 2 out | grep -q 'Every cluster is safe'
+
+# Input that can't be read, such as a folder, ends it with 1.
+status=0
+"$PROGRAM" --den 3 < . > out 2> errors || status=$?
+[ "$status" = 1 ] && grep -q '^octopus: ' errors || { echo "a folder as input gave $status"; exit 1; }
