@@ -18,6 +18,7 @@
 - Rock, eggs, arms and the mother all stop water. Her body tends no eggs.
 - A move that smothers eggs is allowed, even one that covers the entrance.
 - An arm's length doesn't count her body. A turn on the square at her side counts as a bend.
+- Squares of her body that are named before an arm has left it are skipped, and so is a square that is named twice running.
 - Laying an arm that is already laid replaces its whole route.
 - A cluster that has neither an arm nor water is in both lists, and is drawn as smothered.
 - Any safe arrangement wins, not just the one that the den was built around. Play may go on after a win.
