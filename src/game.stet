@@ -3,9 +3,9 @@ import ./commands { Command, Mistake }
 import ./eggs
 import ./grid { Spot, Square }
 import ./hints
-import ./layout { Layout, Refusal }
+import ./layout { Layout, Refusal, is_clear, is_legal }
 import ./puzzle { Puzzle }
-import ./routes { NotInLine, route_through }
+import ./routes { NotInLine, are_in_line, meant_route, route_through }
 import ./view
 import ./wording
 
@@ -29,6 +29,13 @@ pub fn Game.new(take puzzle: Puzzle) -> Game {
 pub fn Game.opening(self) -> Text { "{@look()}\n{wording.first_steps}" }
 
 pub fn Game.respond(edit self, line: Str) -> Reply {
+  // Each command that the rules allow is carried out, and no other line changes anything.
+  claim if commands.parse(line) returns some(command) and is_allowed(old @layout, command) {
+    @has_obeyed(old self, command)
+  } else {
+    identical(self, old self)
+  }
+
   @obey(commands.parse(line) else return :silence) catch problem {
     :say(match problem {
       Mistake(mistake) => mistake.message
@@ -39,7 +46,61 @@ pub fn Game.respond(edit self, line: Str) -> Reply {
   }
 }
 
+spec fn is_allowed(layout: Layout, command: Command) -> Bool {
+  match command {
+    :sit(corner) => any spot: Spot { spot.corner == corner and layout.den.has_room(spot) }
+    :lay(arm, waypoints) => layout.spot is some(spot)
+      and arm < layout.den.arms.size
+      and are_in_line(spot, waypoints)
+      and is_legal(layout.den.value, spot, layout.den.arms[arm], meant_route(spot, waypoints))
+      and is_clear(layout.routes, arm, meant_route(spot, waypoints))
+    :lift(arm) => arm < layout.den.arms.size
+    :undo | :look | :hint | :solution | :new(_, _) | :help | :quit => true
+  }
+}
+
+// What each command does to the game as it `was`.
+spec fn Game.has_obeyed(self, was: Game, command: Command) -> Bool {
+  match command {
+    :sit(corner) => @is_a_move_on(was)
+      and @layout.spot?.corner == corner
+      and every route in @layout.routes { route.is_empty() }
+    :lay(arm, waypoints) =>
+      was.layout.spot is some(spot) and @has_moved_one_arm(was, arm, meant_route(spot, waypoints))
+    :lift(arm) => @has_moved_one_arm(was, arm, [])
+    :undo if was.earlier.is_empty() => identical(self, was)
+    :undo => identical(@earlier + [@layout], was.earlier)
+      and identical(@puzzle, was.puzzle)
+      and not @was_hinted
+    :hint => identical(self, Game { ..was, was_hinted: true })
+    :new(size, number) => @puzzle.size == (size else was.puzzle.size)
+      and @puzzle.number == (number else (was.puzzle.number +% 1))
+      and @layout.spot is none
+      and @earlier.is_empty()
+      and not @was_hinted
+    :look | :solution | :help | :quit => identical(self, was)
+  }
+}
+
+spec fn Game.has_moved_one_arm(self, was: Game, arm: Size, route: [Square]) -> Bool {
+  @is_a_move_on(was)
+    and @layout.spot == was.layout.spot
+    and @layout.routes.get(arm) is some(moved)
+    and moved == route
+    and every other, laid in was.layout.routes { other == arm or @layout.routes.get(other) == laid }
+}
+
+// A move is kept for undo, unless it changed nothing.
+spec fn Game.is_a_move_on(self, was: Game) -> Bool {
+  if @layout == was.layout { return identical(self, was) }
+  identical(@earlier, was.earlier + [was.layout])
+    and identical(@puzzle, was.puzzle)
+    and not @was_hinted
+}
+
 fn Game.obey(edit self, command: Command) -> Reply {
+  claim succeeds == is_allowed(old @layout, command)
+  claim if succeeds { @has_obeyed(old self, command) }
   claim if fails { identical(self, old self) }
 
   :say(match command {

@@ -18,6 +18,8 @@ pub type Puzzle {
   }
 
 pub fn Puzzle.new(size: DenSize, number: u32) -> Puzzle {
+  claim result.size == size and result.number == number
+
   var rng = random.new(number)
   var hardest = builder.build(size, edit rng)
   var least_ease = ease(hardest)
