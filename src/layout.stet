@@ -35,13 +35,13 @@ pub spec fn is_legal(den: Den, spot: Spot, arm: Arm, route: [Square]) -> Bool {
 }
 
 // An arm's first square follows a square of her body.
-spec fn square_before(spot: Spot, route: [Square], index: Int) -> Square {
+pub spec fn square_before(spot: Spot, route: [Square], index: Int) -> Square {
   require 0 <= index < route.size
 
   if index == 0 { spot.nearest(route[0]) } else { route[index - 1] }
 }
 
-spec fn turns_before(spot: Spot, route: [Square], index: Int) -> Bool {
+pub spec fn turns_before(spot: Spot, route: [Square], index: Int) -> Bool {
   1 <= index < route.size and heading(spot, route, index) != heading(spot, route, index - 1)
 }
 
