@@ -25,7 +25,7 @@ const infill_percent = 50
 
 // Returns a new den, with the mother and her arms as it was built around them.
 pub fn build(size: DenSize, edit rng: Rng) -> Layout {
-  claim eggs.are_all_safe(result)
+  claim eggs.is_won(result)
 
   loop {
     draft = try_draft(size, edit rng) else continue

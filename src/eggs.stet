@@ -18,6 +18,10 @@ pub spec fn is_watered(layout: Layout, egg: Square) -> Bool {
   any square: Square { egg.touches(square) and water.is_fresh(layout, square) }
 }
 
+pub spec fn is_won(layout: Layout) -> Bool {
+  every egg in layout.den.eggs { is_touched(layout, egg) and is_watered(layout, egg) }
+}
+
 pub fn survey(layout: Layout) -> List<Cluster> {
   claim result.size == layout.den.eggs.size
   claim every index, egg in layout.den.eggs {
@@ -41,8 +45,7 @@ pub fn survey(layout: Layout) -> List<Cluster> {
 }
 
 pub fn are_all_safe(layout: Layout) -> Bool {
-  claim result
-    == every egg in layout.den.eggs { is_touched(layout, egg) and is_watered(layout, egg) }
+  claim result == is_won(layout)
 
   survey(layout).all(cluster => cluster.is_safe())
 }

@@ -141,6 +141,18 @@ pub fn Layout.arm_at(self, square: Square) -> Size? {
   @routes.find_where(route => route.has(square))
 }
 
+pub spec fn Layout.has_arm_on(self, square: Square) -> Bool {
+  any route in @routes { route.has(square) }
+}
+
+// Whether it comes from `start` just by laying arms that were curled up there.
+pub spec fn Layout.builds_on(self, start: Layout) -> Bool {
+  identical(@den, start.den)
+    and start.spot is not none
+    and @spot == start.spot
+    and every arm, route in start.routes { route.is_empty() or @routes.get(arm) == route }
+}
+
 pub fn Layout.is_under_mother(self, square: Square) -> Bool {
   @spot is some(spot) and spot.covers(square)
 }

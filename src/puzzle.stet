@@ -13,9 +13,7 @@ pub type Puzzle {
   pub readonly number: u32,
   pub readonly solution: Layout,
 }
-  claim every egg in @solution.den.eggs {
-    eggs.is_touched(@solution, egg) and eggs.is_watered(@solution, egg)
-  }
+  claim eggs.is_won(@solution)
 
 pub fn Puzzle.new(size: DenSize, number: u32) -> Puzzle {
   claim result.size == size and result.number == number

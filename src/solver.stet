@@ -6,10 +6,19 @@ import ./layout { Layout, Route }
 import ./routes { all_routes, fits }
 import ./water
 
+part proofs/solver
+
+// A way to win from `start` that lays no more arms on the squares to avoid.
+pub spec fn is_solution(solution: Layout, start: Layout, avoiding: [Square]) -> Bool {
+  solution.builds_on(start)
+    and eggs.is_won(solution)
+    and every square in avoiding { start.has_arm_on(square) or not solution.has_arm_on(square) }
+}
+
 // Lays curled arms, none of them on the squares to avoid, until every cluster is safe. The mother
 // and the arms that are already laid stay where they are.
 pub fn finish(layout: Layout, avoiding: [Square] = []) -> Layout? {
-  claim if result is some(finished) { eggs.are_all_safe(finished) }
+  claim if result is some(finished) { is_solution(finished, layout, avoiding) }
 
   finished = try arrange(layout, avoided: Area.of(avoiding), watered: Area.of(layout.den.eggs))
   if not eggs.are_all_safe(finished) { panic("the solver left a cluster unsafe") }
@@ -23,11 +32,17 @@ pub fn finish_carelessly(layout: Layout) -> Layout? {
 
 // Touches every cluster, and leaves fresh water to those in `watered`.
 fn arrange(layout: Layout, avoided: Area, watered: Area) -> Layout? {
+  claim if result is some(arranged) {
+    arranged.builds_on(layout) and keeps_off(arranged, layout, avoided)
+  }
+
   search = Search.new(layout, try layout.spot, avoided, watered)
   choices = List.filled_by(search.reaches.size, id => ReachId(id))
   plan = try search.complete(Plan.new(layout), choices)
   var arranged = layout
   for arm, reach in plan.reach_by_arm {
+    invariant arranged.builds_on(layout) and keeps_off(arranged, layout, avoided)
+
     if reach is some(id) {
       arranged.lay(arm, search.reaches[id].route) catch _ { panic("the solver broke a rule") }
     }
@@ -57,11 +72,15 @@ fn Plan.new(layout: Layout) -> Plan {
 }
 
 fn Search.new(layout: Layout, spot: Spot, avoided: Area, watered: Area) -> Search {
+  claim every reach in result.reaches { reach.is_allowed(layout, avoided) }
+
   den = layout.den
   Plan { open, neglected, .. } = Plan.new(layout)
   curled = layout.curled_arms()
   var reaches = List<Reach>()
   for route in all_routes(spot, open.without(avoided), curled.map(arm => den.arms[arm])) {
+    invariant every reach in reaches { reach.is_allowed(layout, avoided) }
+
     area = Area.of(route)
     tends = neglected.intersection(area.neighbors())
 
@@ -80,6 +99,9 @@ fn Search.new(layout: Layout, spot: Spot, avoided: Area, watered: Area) -> Searc
 
 // `choices` are the reaches that still lie in open water and tend a neglected cluster.
 fn Search.complete(self, plan: Plan, choices: [ReachId]) -> Plan? {
+  proved require @suits_arms(plan.reach_by_arm)
+  claim if result is some(complete) { @suits_arms(complete.reach_by_arm) }
+
   // More arms never bring water back.
   if not plan.open.waters(@watered, @entrance) { return none }
 
@@ -100,6 +122,9 @@ fn Search.complete(self, plan: Plan, choices: [ReachId]) -> Plan? {
 
 // Returns none if no arm can be spared for the reach.
 fn Search.with_reach(self, take plan: Plan, id: ReachId) -> Plan? {
+  proved require @suits_arms(plan.reach_by_arm)
+  claim if result is some(next) { @suits_arms(next.reach_by_arm) }
+
   var asked = List<Size>()
   if not @assign(id, edit plan.reach_by_arm, edit asked) { return none }
   plan.open = plan.open.without(@reaches[id].area)
@@ -115,6 +140,9 @@ fn Search.assign(
   edit reach_by_arm: List<ReachId?>,
   edit asked: List<Size>,
 ) -> Bool {
+  proved require @suits_arms(reach_by_arm)
+  claim @suits_arms(reach_by_arm)
+
   for arm in @reaches[id].arms {
     if asked.has(arm) { continue }
     asked.push(arm)
