@@ -124,9 +124,26 @@ fn Search.complete(self, plan: Plan, choices: [ReachId]) -> Plan? {
 fn Search.with_reach(self, take plan: Plan, id: ReachId) -> Plan? {
   proved require @suits_arms(plan.reach_by_arm)
   claim if result is some(next) { @suits_arms(next.reach_by_arm) }
+  claim if result is some(next) { has_gained(next.reach_by_arm, plan.reach_by_arm, id) }
+  claim if result is none and not plan.reach_by_arm.has(id) {
+    every matching: List<ReachId?> {
+      not (@suits_arms(matching) and is_part_of(plan.reach_by_arm, matching) and matching.has(id))
+    }
+  }
 
   var asked = List<Size>()
-  if not @assign(id, edit plan.reach_by_arm, edit asked) { return none }
+  if not @assign(id, edit plan.reach_by_arm, edit asked) {
+    prove every matching: List<ReachId?> {
+      if @suits_arms(matching) and is_part_of(plan.reach_by_arm, matching) and matching.has(id) {
+        plan.reach_by_arm.has(id)
+      }
+    } by {
+      too_few_arms(self, plan.reach_by_arm, asked, id, matching)
+    }
+
+    return none
+  }
+
   plan.open = plan.open.without(@reaches[id].area)
   plan.neglected = plan.neglected.without(@reaches[id].tends)
   plan
@@ -140,10 +157,27 @@ fn Search.assign(
   edit reach_by_arm: List<ReachId?>,
   edit asked: List<Size>,
 ) -> Bool {
-  proved require @suits_arms(reach_by_arm)
+  proved require @suits_arms(reach_by_arm), asked.all_distinct(arm => arm)
   claim @suits_arms(reach_by_arm)
+  claim (old asked).is_prefix_of(asked) and asked.all_distinct(arm => arm)
+  claim every arm in old asked { reach_by_arm.get(arm) == (old reach_by_arm).get(arm) }
+  claim if result { has_gained(reach_by_arm, old reach_by_arm, id) }
 
-  for arm in @reaches[id].arms {
+  // It gives up only when each arm that could help holds a reach that has nowhere else to go.
+  claim if not result {
+    reach_by_arm == old reach_by_arm
+      and (every arm in @arms_for(id) { asked.has(arm) })
+      and every arm in asked { (old asked).has(arm) or @is_stuck(reach_by_arm, asked, arm) }
+  }
+
+  for tried, arm in @reaches[id].arms {
+    invariant reach_by_arm == old reach_by_arm
+    invariant (old asked).is_prefix_of(asked) and asked.all_distinct(other => other)
+    invariant every other in @reaches[id].arms[..tried] { asked.has(other) }
+    invariant every other in asked {
+      (old asked).has(other) or @is_stuck(reach_by_arm, asked, other)
+    }
+
     if asked.has(arm) { continue }
     asked.push(arm)
     if reach_by_arm[arm] is some(held) and not @assign(held, edit reach_by_arm, edit asked) {
