@@ -101,6 +101,9 @@ fn Search.new(layout: Layout, spot: Spot, avoided: Area, watered: Area) -> Searc
 fn Search.complete(self, plan: Plan, choices: [ReachId]) -> Plan? {
   proved require @suits_arms(plan.reach_by_arm)
   claim if result is some(complete) { @suits_arms(complete.reach_by_arm) }
+  claim every goal: Goal {
+    if @leads_to(goal, plan, choices) { result is not none }
+  }
 
   // More arms never bring water back.
   if not plan.open.waters(@watered, @entrance) { return none }
@@ -108,11 +111,26 @@ fn Search.complete(self, plan: Plan, choices: [ReachId]) -> Plan? {
   neglected = @eggs.filter(egg => plan.neglected.has(egg))
   hardest =
     neglected.min_by(egg => choices.count(id => @reaches[id].tends.has(egg))) else return plan
-  for chosen in choices.filter(id => @reaches[id].tends.has(hardest)) {
+  candidates = choices.filter(id => @reaches[id].tends.has(hardest))
+  for tried, chosen in candidates {
+    invariant every goal: Goal {
+      if @leads_to(goal, plan, choices) {
+        every id in candidates[..tried] { not @is_left_to_tend(id, hardest, goal, plan) }
+      }
+    }
+
     next = @with_reach(copy plan, chosen) else continue
     remaining = choices.filter(id => {
       next.open.has_all(@reaches[id].area) and next.neglected.overlaps(@reaches[id].tends)
     })
+
+    prove every goal: Goal {
+      if @leads_to(goal, plan, choices) and @is_left_to_tend(chosen, hardest, goal, plan) {
+        @leads_to(goal, next, remaining)
+      }
+    } by {
+      stays_on_course(self, goal, plan, choices, chosen, next, remaining)
+    }
 
     if @complete(next, remaining) is some(complete) { return complete }
   }
@@ -124,21 +142,15 @@ fn Search.complete(self, plan: Plan, choices: [ReachId]) -> Plan? {
 fn Search.with_reach(self, take plan: Plan, id: ReachId) -> Plan? {
   proved require @suits_arms(plan.reach_by_arm)
   claim if result is some(next) { @suits_arms(next.reach_by_arm) }
-  claim if result is some(next) { has_gained(next.reach_by_arm, plan.reach_by_arm, id) }
-  claim if result is none and not plan.reach_by_arm.has(id) {
-    every matching: List<ReachId?> {
-      not (@suits_arms(matching) and is_part_of(plan.reach_by_arm, matching) and matching.has(id))
-    }
+  claim if result is some(next) { @adds_reach(next, plan, id) }
+  claim every goal: Goal {
+    if @has_arm_to_spare(goal, plan, id) { result is not none }
   }
 
   var asked = List<Size>()
   if not @assign(id, edit plan.reach_by_arm, edit asked) {
-    prove every matching: List<ReachId?> {
-      if @suits_arms(matching) and is_part_of(plan.reach_by_arm, matching) and matching.has(id) {
-        plan.reach_by_arm.has(id)
-      }
-    } by {
-      too_few_arms(self, plan.reach_by_arm, asked, id, matching)
+    prove every goal: Goal { not @has_arm_to_spare(goal, plan, id) } by {
+      too_few_arms(self, plan.reach_by_arm, asked, id, goal.reach_by_arm)
     }
 
     return none
