@@ -33,9 +33,21 @@ pub fn Den.has_room(self, spot: Spot) -> Bool {
 
 // Every square, in reading order.
 pub fn Den.squares(self) -> List<Square> {
+  claim every square: Square { result.has(square) == @contains(square) }
+
   var squares = List<Square>()
   for row in 0..@height {
-    for column in 0..@width { squares.push(Square { column, row }) }
+    invariant every square: Square {
+      squares.has(square) == (@contains(square) and square.row < row)
+    }
+
+    for column in 0..@width {
+      invariant every square: Square {
+        squares.has(square) == (@contains(square) and (square.row, square.column) < (row, column))
+      }
+
+      squares.push(Square { column, row })
+    }
   }
 
   squares

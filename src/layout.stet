@@ -133,7 +133,13 @@ pub fn Layout.openings(self) -> List<Layout> {
   })
 }
 
+pub spec fn Layout.is_curled(self, arm: Int) -> Bool {
+  0 <= arm < @routes.size and @routes[arm].is_empty()
+}
+
 pub fn Layout.curled_arms(self) -> List<Size> {
+  claim every arm: Size { result.has(arm) == @is_curled(arm) }
+
   List.filled_by(@routes.size, arm => Size(arm)).filter(arm => @routes[arm].is_empty())
 }
 

@@ -1,12 +1,13 @@
 // Finds a way to make every cluster safe, or shows by a full search that there is none.
 import ./area { Area }
+import ./den { Arm }
 import ./eggs
 import ./grid { Spot, Square }
 import ./layout { Layout, Route }
-import ./routes { all_routes, fits }
+import ./routes { all_routes, can_follow, can_stop_short, fits, is_possible }
 import ./water
 
-part proofs/solver
+part proofs/solver, proofs/reaches
 
 // A way to win from `start` that lays no more arms on the squares to avoid.
 pub spec fn is_solution(solution: Layout, start: Layout, avoiding: [Square]) -> Bool {
@@ -19,6 +20,9 @@ pub spec fn is_solution(solution: Layout, start: Layout, avoiding: [Square]) -> 
 // and the arms that are already laid stay where they are.
 pub fn finish(layout: Layout, avoiding: [Square] = []) -> Layout? {
   claim if result is some(finished) { is_solution(finished, layout, avoiding) }
+  claim if result is none {
+    every other: Layout { not is_solution(other, layout, avoiding) }
+  }
 
   finished = try arrange(layout, avoided: Area.of(avoiding), watered: Area.of(layout.den.eggs))
   if not eggs.are_all_safe(finished) { panic("the solver left a cluster unsafe") }
@@ -32,13 +36,26 @@ pub fn finish_carelessly(layout: Layout) -> Layout? {
 
 // Touches every cluster, and leaves fresh water to those in `watered`.
 fn arrange(layout: Layout, avoided: Area, watered: Area) -> Layout? {
+  claim every wanted: Layout {
+    if is_wanted(wanted, layout, avoided, watered) { result is not none }
+  }
+
   claim if result is some(arranged) {
     arranged.builds_on(layout) and keeps_off(arranged, layout, avoided)
   }
 
   search = Search.new(layout, try layout.spot, avoided, watered)
   choices = List.filled_by(search.reaches.size, id => ReachId(id))
-  plan = try search.complete(Plan.new(layout), choices)
+  start = Plan.new(layout)
+  prove every wanted: Layout {
+    if is_wanted(wanted, layout, avoided, watered) {
+      search.leads_to(search.goal_for(wanted, layout), start, choices)
+    }
+  } by {
+    starts_on_course(search, wanted, layout, start, choices)
+  }
+
+  plan = try search.complete(start, choices)
   var arranged = layout
   for arm, reach in plan.reach_by_arm {
     invariant arranged.builds_on(layout) and keeps_off(arranged, layout, avoided)
@@ -63,6 +80,8 @@ type Search { reaches: List<Reach>, eggs: List<Square>, watered: Area, entrance:
 type Plan { open: Area, neglected: Area, reach_by_arm: List<ReachId?> }
 
 fn Plan.new(layout: Layout) -> Plan {
+  claim result.starts_from(layout)
+
   touched = Area.of(layout.routes.flat_map(route => route)).neighbors()
   Plan {
     open: Area.of(layout.den.squares().filter(square => water.is_open(layout, square))),
@@ -72,28 +91,71 @@ fn Plan.new(layout: Layout) -> Plan {
 }
 
 fn Search.new(layout: Layout, spot: Spot, avoided: Area, watered: Area) -> Search {
+  proved require layout.spot == spot
   claim every reach in result.reaches { reach.is_allowed(layout, avoided) }
+  claim result.watered == watered and result.entrance == layout.den.entrance
+  claim every wanted: Layout {
+    if is_wanted(wanted, layout, avoided, watered) {
+      has_reaches_for(result.reaches, wanted, layout)
+    }
+  }
 
   den = layout.den
   Plan { open, neglected, .. } = Plan.new(layout)
   curled = layout.curled_arms()
   var reaches = List<Reach>()
-  for route in all_routes(spot, open.without(avoided), curled.map(arm => den.arms[arm])) {
+  limits = curled.map(arm => den.arms[arm])
+  possible = all_routes(spot, open.without(avoided), limits)
+  for tried, route in possible {
     invariant every reach in reaches { reach.is_allowed(layout, avoided) }
+    invariant every earlier in possible[..tried] {
+      if is_worth_laying(earlier, layout, avoided, watered) {
+        any reach in reaches { reach.stands_for(earlier, layout) }
+      }
+    }
 
     area = Area.of(route)
     tends = neglected.intersection(area.neighbors())
 
     // A tip that tends nothing new is only in the way, so no solution is lost without it.
     has_idle_tip = Area.of(route[..route.size - 1]).neighbors().has_all(tends)
+    prove every egg: Square { tends.has(egg) == newly_tends(route, egg, layout) }
+    prove if has_working_tip(route, layout) { not has_idle_tip }
+    prove every wanted: Layout {
+      if begins_an_arm(route, wanted, layout) and wanted.builds_on(layout) {
+        open.without(area).has_water_of(wanted)
+      }
+    }
+
     if not has_idle_tip and open.without(area).waters(watered, den.entrance) {
       arms = curled.filter(arm => fits(den.arms[arm], spot, route))
+      prove Reach { route, area, tends, arms }.stands_for(route, layout)
       reaches.push(Reach { route, area, tends, arms })
     }
   }
 
   // Trying short routes first gives tidy solutions.
   reaches.sort_by(reach => reach.route.size)
+  prove every route: Route {
+    if is_worth_laying(route, layout, avoided, watered) { possible.has(route) }
+  } by {
+    worthwhile_route_is_possible(
+      route,
+      layout,
+      avoided,
+      watered,
+      spot,
+      open.without(avoided),
+      limits,
+    )
+  }
+
+  prove every wanted: Layout {
+    if is_wanted(wanted, layout, avoided, watered) { has_reaches_for(reaches, wanted, layout) }
+  } by {
+    idle_tips_are_not_missed(reaches, wanted, layout, avoided, watered)
+  }
+
   Search { reaches, eggs: den.eggs, watered, entrance: den.entrance }
 }
 

@@ -7,7 +7,7 @@ spec fn keeps_off(later: Layout, start: Layout, avoided: Area) -> Bool {
 }
 
 spec fn Reach.is_allowed(self, start: Layout, avoided: Area) -> Bool {
-  (every arm in @arms { start.routes.get(arm) is some(laid) and laid.is_empty() })
+  (every arm in @arms { start.is_curled(arm) })
     and every square in @route { not avoided.has(square) }
 }
 

@@ -1,0 +1,212 @@
+// Why every solution is a Goal of the search, once the idle tips of its arms are cut off.
+part of solver
+
+// An arrangement of the kind that `arrange` looks for.
+spec fn is_wanted(wanted: Layout, start: Layout, avoided: Area, watered: Area) -> Bool {
+  wanted.builds_on(start)
+    and keeps_off(wanted, start, avoided)
+    and waters_all(wanted, watered)
+    and every egg in start.den.eggs { eggs.is_touched(wanted, egg) }
+}
+
+spec fn is_neglected(layout: Layout, egg: Square) -> Bool {
+  layout.den.eggs.has(egg) and not eggs.is_touched(layout, egg)
+}
+
+spec fn newly_tends(route: [Square], egg: Square, start: Layout) -> Bool {
+  is_neglected(start, egg) and any square in route { square.touches(egg) }
+}
+
+spec fn has_working_tip(route: [Square], start: Layout) -> Bool {
+  not route.is_empty() and any egg: Square {
+    newly_tends(route, egg, start) and not newly_tends(route[..route.size - 1], egg, start)
+  }
+}
+
+spec fn without_idle_tip(route: [Square], start: Layout) -> [Square] {
+  claim result.is_prefix_of(route) and (result.is_empty() or has_working_tip(result, start))
+  claim every egg: Square {
+    if newly_tends(route, egg, start) { newly_tends(result, egg, start) }
+  }
+
+  if route.is_empty() or has_working_tip(route, start) { return route }
+  without_idle_tip(route[..route.size - 1], start)
+}
+
+spec fn begins_an_arm(route: [Square], wanted: Layout, start: Layout) -> Bool {
+  any arm, whole in wanted.routes { route.is_prefix_of(whole) and start.is_curled(arm) }
+}
+
+spec fn is_worth_laying(route: [Square], start: Layout, avoided: Area, watered: Area) -> Bool {
+  has_working_tip(route, start) and any wanted: Layout {
+    is_wanted(wanted, start, avoided, watered) and begins_an_arm(route, wanted, start)
+  }
+}
+
+// Whether the reach takes no more room than the route, and has all of its clusters and its arms.
+spec fn Reach.stands_for(self, route: [Square], start: Layout) -> Bool {
+  @lies_on(route)
+    and (every egg: Square {
+      if newly_tends(route, egg, start) { @tends.has(egg) }
+    })
+    and every arm, limits in start.den.arms {
+      if start.is_curled(arm) and start.spot is some(spot) and can_follow(limits, spot, route) {
+        @arms.has(arm)
+      }
+    }
+}
+
+spec fn has_work(route: [Square], start: Layout) -> Bool {
+  any egg: Square { newly_tends(route, egg, start) }
+}
+
+spec fn has_reaches_for(reaches: [Reach], wanted: Layout, start: Layout) -> Bool {
+  every route in wanted.routes {
+    if has_work(route, start) {
+      any reach in reaches { reach.stands_for(route, start) }
+    }
+  }
+}
+
+proof fn worthwhile_route_is_possible(
+  route: [Square],
+  start: Layout,
+  avoided: Area,
+  watered: Area,
+  spot: Spot,
+  open: Area,
+  limits: [Arm],
+) {
+  require is_worth_laying(route, start, avoided, watered), start.spot == spot
+  require every square: Square {
+    open.has(square) == (water.is_open(start, square) and not avoided.has(square))
+  }
+
+  require every arm, limit in start.den.arms {
+    if start.is_curled(arm) { limits.has(limit) }
+  }
+
+  claim is_possible(spot, open, limits, route)
+
+  prove every wanted: Layout {
+    every arm, whole in wanted.routes {
+      if is_wanted(wanted, start, avoided, watered)
+          and route.is_prefix_of(whole)
+          and start.is_curled(arm) {
+        is_possible(spot, open, limits, route)
+      }
+    }
+  } by {
+    can_stop_short(start.den.arms[arm], spot, route, whole)
+    new_arm_lies_in_open_water(wanted, start, arm)
+  }
+}
+
+proof fn new_arm_lies_in_open_water(later: Layout, start: Layout, arm: Int) {
+  require later.builds_on(start), start.is_curled(arm)
+  claim every square in later.routes[arm] { water.is_open(start, square) }
+}
+
+proof fn idle_tips_are_not_missed(
+  reaches: [Reach],
+  wanted: Layout,
+  start: Layout,
+  avoided: Area,
+  watered: Area,
+) {
+  require is_wanted(wanted, start, avoided, watered)
+  require every route: Route {
+    if is_worth_laying(route, start, avoided, watered) {
+      any reach in reaches { reach.stands_for(route, start) }
+    }
+  }
+
+  claim has_reaches_for(reaches, wanted, start)
+
+  prove every route in wanted.routes {
+    if has_work(route, start) {
+      is_worth_laying(without_idle_tip(route, start), start, avoided, watered)
+    }
+  }
+
+  prove every route in wanted.routes {
+    every reach in reaches {
+      if has_work(route, start) and reach.stands_for(without_idle_tip(route, start), start) {
+        reach.stands_for(route, start)
+      }
+    }
+  } by {
+    stands_for_whole_route(reach, route, start)
+  }
+}
+
+proof fn stands_for_whole_route(reach: Reach, route: [Square], start: Layout) {
+  spec short = without_idle_tip(route, start)
+
+  require has_work(route, start), reach.stands_for(short, start)
+
+  claim reach.stands_for(route, start)
+
+  if start.spot is some(spot) {
+    prove every limits in start.den.arms {
+      if can_follow(limits, spot, route) { can_follow(limits, spot, short) }
+    } by {
+      can_stop_short(limits, spot, short, route)
+    }
+  }
+}
+
+spec fn Plan.starts_from(self, start: Layout) -> Bool {
+  (every square: Square { @open.has(square) == water.is_open(start, square) })
+    and (every egg: Square { @neglected.has(egg) == is_neglected(start, egg) })
+    and every held in @reach_by_arm { held is none }
+}
+
+spec fn Search.goal_for(self, solution: Layout, start: Layout) -> Goal {
+  Goal { solution, reach_by_arm: solution.routes.map(route => @reach_for(route, start)) }
+}
+
+spec fn Search.reach_for(self, route: [Square], start: Layout) -> ReachId? {
+  if not has_work(route, start) { return none }
+  ReachId(try @reaches.find_where(reach => reach.stands_for(route, start)))
+}
+
+proof fn starts_on_course(
+  search: Search,
+  wanted: Layout,
+  start: Layout,
+  plan: Plan,
+  choices: [ReachId],
+) {
+  spec goal = search.goal_for(wanted, start)
+
+  require wanted.builds_on(start), every egg in start.den.eggs { eggs.is_touched(wanted, egg) }
+  require waters_all(wanted, search.watered), search.entrance == start.den.entrance
+  require has_reaches_for(search.reaches, wanted, start), plan.starts_from(start)
+  require choices.size == search.reaches.size, every index, id in choices { id == index }
+
+  claim search.leads_to(goal, plan, choices)
+
+  prove every arm, route in wanted.routes {
+    if has_work(route, start) { start.is_curled(arm) }
+  }
+
+  prove every arm, route in wanted.routes {
+    if has_work(route, start) {
+      start.spot is some(spot) and can_follow(start.den.arms[arm], spot, route)
+    }
+  }
+
+  prove search.suits_arms(goal.reach_by_arm)
+  prove search.is_goal(goal)
+  prove plan.open.has_water_of(wanted)
+  prove every arm, route in wanted.routes {
+    every egg: Square {
+      if newly_tends(route, egg, start) {
+        goal.reach_by_arm[arm] is some(id) and search.is_left_to_tend(choices[id], egg, goal, plan)
+      }
+    }
+  } by {
+    new_arm_lies_in_open_water(wanted, start, arm)
+  }
+}
