@@ -55,5 +55,8 @@ pub fn Den.squares(self) -> List<Square> {
 
 // Every spot where the mother fits.
 pub fn Den.spots(self) -> List<Spot> {
+  claim every spot: Spot { result.has(spot) == @has_room(spot) }
+
+  prove every spot: Spot { spot.covers(spot.corner) and Spot.at(spot.corner) == spot }
   @squares().filter_map(corner => Spot.at(corner)).filter(spot => @has_room(spot))
 }

@@ -3,7 +3,7 @@
 import ./eggs
 import ./grid { Spot, Square }
 import ./layout { Layout, Route }
-import ./solver
+import ./solver { is_solution }
 
 // A passage is cut to this many squares, which leaves the player most of an arm to work out.
 const longest_passage = 3
@@ -17,8 +17,66 @@ pub type Hint =
   | passage(squares: List<Square>, Move)  // Every solution covers these squares, as the move does.
   | free_choice(Move)                     // No square is in every solution.
 
+// What each kind of hint promises the player.
+pub spec fn Hint.is_true_of(self, layout: Layout) -> Bool {
+  match self {
+    :solved => eggs.is_won(layout)
+    :sit(spot) =>
+      is_good_spot(layout, spot) and not (layout.spot is some(seat) and is_good_spot(layout, seat))
+    :lift(arms) => not can_win_by_moving(layout, [])
+      and can_win_by_moving(layout, arms)
+      and every kept in arms { not can_win_by_moving(layout, all_but(arms, kept)) }
+    :passage(squares, move) => move.leads_to_a_win(layout)
+      and 1 <= squares.size <= 3
+      and every square in squares { is_forced(layout, square) and move.route.has(square) }
+    :free_choice(move) => move.leads_to_a_win(layout)
+      and every square: Square { not is_forced(layout, square) }
+  }
+}
+
+spec fn is_good_spot(layout: Layout, spot: Spot) -> Bool {
+  any win: Layout {
+    identical(win.den, layout.den) and win.spot == spot and eggs.is_won(win)
+  }
+}
+
+// Whether she can win where she sits, if these are the only laid arms that may change.
+spec fn can_win_by_moving(layout: Layout, arms: [Size]) -> Bool {
+  any win: Layout { eggs.is_won(win) and moves_only(win, layout, arms) }
+}
+
+spec fn moves_only(later: Layout, layout: Layout, arms: [Size]) -> Bool {
+  identical(later.den, layout.den)
+    and layout.spot is not none
+    and later.spot == layout.spot
+    and every arm, route in layout.routes {
+      arms.has(arm) or route.is_empty() or later.routes.get(arm) == route
+    }
+}
+
+spec fn all_but(arms: [Size], kept: Size) -> [Size] { arms.filter(arm => arm != kept) }
+
+// Whether the square is still free, and every way to finish lays an arm on it.
+spec fn is_forced(layout: Layout, square: Square) -> Bool {
+  not layout.has_arm_on(square) and every win: Layout {
+    if is_solution(win, layout, []) { win.has_arm_on(square) }
+  }
+}
+
+spec fn Move.leads_to_a_win(self, layout: Layout) -> Bool {
+  layout.is_curled(@arm) and not @route.is_empty() and any win: Layout {
+    is_solution(win, layout, []) and win.routes.get(@arm) == @route
+  }
+}
+
 // The den has to have a solution.
 pub fn suggest(layout: Layout) -> Hint {
+  claim result.is_true_of(layout)
+  claim (result is :solved) == eggs.is_won(layout)
+
+  // A player who can still win is never told to take anything back.
+  claim if any win: Layout { is_solution(win, layout, []) } { result is not :sit(_) | :lift(_) }
+
   if eggs.are_all_safe(layout) { return :solved }
   if solver.finish(layout) is some(finished) { return next_step(layout, finished) }
 
@@ -28,17 +86,41 @@ pub fn suggest(layout: Layout) -> Hint {
 }
 
 fn is_needed(layout: Layout, square: Square) -> Bool {
+  claim if any win: Layout { is_solution(win, layout, []) } { result == is_forced(layout, square) }
+
   solver.finish(layout, avoiding: [square]) is none
 }
 
 // A square that every solution needs has to be in this one, so only its squares are tried.
 fn next_step(layout: Layout, finished: Layout) -> Hint {
+  proved require is_solution(finished, layout, [])
+  claim result is :passage(_, _) | :free_choice(_)
+  claim result.is_true_of(layout)
+
   moves = layout.curled_arms()
     .map(arm => Move { arm, route: finished.routes[arm] })
     .filter(move => not move.route.is_empty())
   runs = moves.map(move => longest_needed_run(layout, move.route))
   best = runs.find_max_by(run => run.size) else panic("an unsolved den needs another arm")
   run = runs[best]
+  prove every arm, route in finished.routes {
+    if layout.is_curled(arm) and not route.is_empty() {
+      any move in moves { move.route == route }
+    }
+  }
+
+  prove every index, move in moves {
+    if run.is_empty() {
+      runs[index].is_empty() and every square in move.route { not is_forced(layout, square) }
+    }
+  }
+
+  prove every square: Square {
+    if is_forced(layout, square) {
+      any move in moves { move.route.has(square) }
+    }
+  }
+
   if run.is_empty() { return :free_choice(moves[best]) }
 
   start = max(run.size - longest_passage, 0) / 2
@@ -46,8 +128,20 @@ fn next_step(layout: Layout, finished: Layout) -> Hint {
 }
 
 fn longest_needed_run(layout: Layout, route: [Square]) -> List<Square> {
+  proved require any win: Layout { is_solution(win, layout, []) }
+  claim every square in result { is_forced(layout, square) and route.has(square) }
+  claim if result.is_empty() {
+    every square in route { not is_forced(layout, square) }
+  }
+
   var longest = List<Square>(), start = 0
   for index, square in route {
+    invariant 0 <= start <= index and every done in start..index { is_forced(layout, route[done]) }
+    invariant every kept in longest { is_forced(layout, kept) and route.has(kept) }
+    invariant if longest.is_empty() {
+      every done in 0..index { not is_forced(layout, route[done]) }
+    }
+
     if not is_needed(layout, square) {
       start = index + 1
     } else if index - start >= longest.size {
@@ -60,9 +154,27 @@ fn longest_needed_run(layout: Layout, route: [Square]) -> List<Square> {
 
 // Arms whose lifting lets the den be finished, none of which could be left as well.
 fn misplaced_arms(layout: Layout) -> List<Size> {
+  proved require layout.spot is some(spot) and is_good_spot(layout, spot)
+  claim can_win_by_moving(layout, result)
+  claim every kept in result { not can_win_by_moving(layout, all_but(result, kept)) }
+
   var misplaced = List.filled_by(layout.routes.size, arm => Size(arm))
   for arm in 0..layout.routes.size {
+    invariant can_win_by_moving(layout, misplaced)
+    invariant every kept in misplaced { kept < layout.routes.size }
+    invariant every kept in misplaced {
+      kept >= arm or not can_win_by_moving(layout, all_but(misplaced, kept))
+    }
+
     others = misplaced.filter(other => other != arm)
+    prove every kept in others {
+      if can_win_by_moving(layout, all_but(others, kept)) {
+        can_win_by_moving(layout, all_but(misplaced, kept))
+      }
+    } by {
+      moving_more_never_hurts(layout, all_but(others, kept), all_but(misplaced, kept))
+    }
+
     if solver.finish(without_arms(copy layout, others)) is not none { misplaced = others }
   }
 
@@ -70,9 +182,27 @@ fn misplaced_arms(layout: Layout) -> List<Size> {
 }
 
 fn without_arms(take layout: Layout, arms: [Size]) -> Layout {
-  for arm in arms {
+  claim every later: Layout {
+    later.builds_on(result) == moves_only(later, old layout, arms)
+  }
+
+  for done, arm in arms {
+    invariant identical(layout.den, (old layout).den) and layout.spot == (old layout).spot
+    invariant every other, route in (old layout).routes {
+      if arms[..done].has(other) {
+        layout.routes[other].is_empty()
+      } else {
+        layout.routes[other] == route
+      }
+    }
+
     layout.lift(arm) catch _ { panic("the den has no such arm") }
   }
 
   layout
+}
+
+proof fn moving_more_never_hurts(layout: Layout, few: [Size], more: [Size]) {
+  require can_win_by_moving(layout, few), every arm in few { more.has(arm) }
+  claim can_win_by_moving(layout, more)
 }

@@ -126,6 +126,14 @@ pub fn Layout.lift(edit self, arm: Size) {
 
 // A new start from each spot where she fits.
 pub fn Layout.openings(self) -> List<Layout> {
+  claim every opening in result {
+    identical(opening.den, @den) and every route in opening.routes { route.is_empty() }
+  }
+
+  claim every spot: Spot {
+    @den.has_room(spot) == any opening in result { opening.spot == spot }
+  }
+
   @den.spots().map(spot => {
     var seated = copy self
     seated.sit(spot) catch _ { panic("she fits in each of the den's spots") }
