@@ -169,12 +169,44 @@ spec fn straight_run(from: Square, to: Square) -> [Square] {
 
 // The squares where the route bends, and its tip.
 pub fn waypoints_of(spot: Spot, route: [Square]) -> List<Square> {
+  // Typing them lays that same route, so a hint's command is the move that it found.
+  claim if is_unbroken(spot, route) {
+    are_in_line(spot, result) and meant_route(spot, result) == route
+  }
+
   var waypoints = List<Square>()
+  spec var named = 0
   for index, square in route {
+    invariant 0 <= named <= index and (named == index or index < route.size)
+    invariant if is_unbroken(spot, route) { names_start(spot, waypoints, route, named) }
+    invariant if is_unbroken(spot, route) and index < route.size {
+      is_straight(spot, route, named, index)
+    }
+
     from = previous_square(spot, route, index)
     goes_straight_on = route.get(index + 1) is some(next) and from.is_in_line_with(next)
-    if not goes_straight_on { waypoints.push(square) }
+    proof if is_unbroken(spot, route) {
+      if goes_straight_on {
+        stays_straight(spot, route, named, index)
+      } else {
+        names_next_run(spot, waypoints, route, named, index)
+      }
+    }
+
+    if not goes_straight_on {
+      waypoints.push(square)
+      spec named = index + 1
+    }
   }
 
   waypoints
+}
+
+// One line from her side that never runs into her or into itself, as every laid arm is.
+pub spec fn is_unbroken(spot: Spot, route: [Square]) -> Bool {
+  every index, square in route {
+    square_before(spot, route, index).touches(square)
+      and not spot.covers(square)
+      and not route[..index].has(square)
+  }
 }

@@ -24,3 +24,40 @@ proof fn start_is_possible(spot: Spot, open: Area, arms: [Arm], start: [Square],
     can_stop_short(arm, spot, start, route)
   }
 }
+
+// Whether the waypoints stand for the first `size` squares of the route.
+spec fn names_start(spot: Spot, waypoints: [Square], route: [Square], size: Int) -> Bool {
+  0 <= size <= route.size
+    and are_in_line(spot, waypoints)
+    and meant_route(spot, waypoints) == route[..size]
+    and waypoints.last() == route[..size].last()
+}
+
+spec fn is_straight(spot: Spot, route: [Square], first: Int, last: Int) -> Bool {
+  if not (0 <= first <= last < route.size) { return false }
+  from = square_before(spot, route, first)
+  from.is_in_line_with(route[last]) and every index in first..last + 1 {
+    from.distance(route[index]) == index + 1 - first
+      and route[index].distance(route[last]) == last - index
+  }
+}
+
+proof fn stays_straight(spot: Spot, route: [Square], first: Int, last: Int) {
+  require is_unbroken(spot, route), is_straight(spot, route, first, last), last + 1 < route.size
+  require square_before(spot, route, last).is_in_line_with(route[last + 1])
+  claim is_straight(spot, route, first, last + 1)
+
+  prove square_before(spot, route, last) != route[last + 1]
+  prove route[last].touches(route[last + 1])
+}
+
+proof fn names_next_run(spot: Spot, waypoints: [Square], route: [Square], first: Int, last: Int) {
+  require is_unbroken(spot, route), is_straight(spot, route, first, last)
+  require names_start(spot, waypoints, route, first)
+  claim names_start(spot, waypoints + [route[last]], route, last + 1)
+
+  from = square_before(spot, route, first)
+  prove leg_start(spot, waypoints, route[last]) == from
+  prove straight_run(from, route[last]) == route[first..last + 1]
+  prove (waypoints + [route[last]])[..waypoints.size] == waypoints
+}
