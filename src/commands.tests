@@ -1,4 +1,5 @@
 import ./fixtures { at, squares }
+import ./view
 
 test "each command" {
   expect parse("sit e4") == :sit(at("e4"))
@@ -21,4 +22,16 @@ test "a mistake names the command that it's in" {
   expect parse(each("lift", "lift 0", "lift 1 2", "lift 99999999999999999999")) fails :bad_lift
   expect parse(each("new huge", "new 1 2", "new small large", "new 4294967296")) fails :bad_new
   expect parse(each("swim", "undo 2", "é")) fails :unknown
+}
+
+test "a move is read as the arm and the squares that were typed" (
+  arm: u8,
+  first: Square,
+  rest: List<Square>,
+) {
+  waypoints = [first] + rest
+  number = Int(arm) + 1
+  expect parse("sit {first}") == :sit(first)
+  expect parse("lift {number}") == :lift(arm)
+  expect parse("{each("arm ", "")}{number} {view.names(waypoints)}") == :lay(arm, waypoints)
 }

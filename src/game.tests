@@ -1,5 +1,9 @@
+import random
+import ./area { Area }
 import ./builder { DenSize }
 import ./fixtures { cove, layout_of, squares }
+import ./routes { all_routes }
+import ./water
 
 fn Game.enter(edit self, line: Str) -> Text {
   :say(text) = @respond(line) else panic("no reply")
@@ -77,6 +81,26 @@ test "nothing that is typed crashes the game" (lines: List<Typed>) {
   }
 }
 
+fn Game.follow_hints(edit self) {
+  var moves = 0
+  while @enter("hint") != wording.victory {
+    for line in @enter("hint").lines() {
+      if line.strip_prefix("Try: ") is some(move) { expect @enter(move).contains("Safe: ") }
+    }
+
+    moves += 1
+    expect moves <= @layout.routes.size + 1
+  }
+}
+
+fn Game.lay_at_random(edit self, arm: Size, edit rng: random.Rng) {
+  spot = @layout.spot else panic("she isn't seated")
+  open = Area.of(@layout.den.squares().filter(square => water.is_open(@layout, square)))
+  if rng.choice(all_routes(spot, open, [@layout.den.arms[arm]])) is some(route) {
+    expect @enter("arm {arm + 1} {view.names(route)}").contains("Safe: ")
+  }
+}
+
 test "following the hints wins, from no spot or any, with an arm laid anyhow" {
   fresh = Game.new(Puzzle.new(each(DenSize.small, DenSize.medium), u32(each(0..2))))
   var starts: List<Game> = [fresh]
@@ -87,16 +111,22 @@ test "following the hints wins, from no spot or any, with an arm laid anyhow" {
     starts.push(game)
   }
 
-  for edit game in starts {
-    var moves = 0
-    while game.enter("hint") != wording.victory {
-      for line in game.enter("hint").lines() {
-        if line.strip_prefix("Try: ") is some(move) { expect game.enter(move).contains("Safe: ") }
-      }
+  for edit game in starts { game.follow_hints() }
+}
 
-      moves += 1
-      expect moves <= game.layout.routes.size + 1
+// The claims on hints say nothing of a search that panics or never ends.
+test "following the hints wins a large den, with several arms laid at random" {
+  set_time_limit(120s)
+  fresh = Game.new(Puzzle.new(:large, 7))
+  var rng = random.new(1)
+  for _ in 0..12 {
+    var game = copy fresh
+    _ = game.enter(game.winning_moves()[0])
+    for arm in 0..game.layout.routes.size {
+      if rng.chance(0.5) { game.lay_at_random(arm, edit rng) }
     }
+
+    game.follow_hints()
   }
 }
 
