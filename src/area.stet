@@ -35,8 +35,6 @@ pub fn Area.is_empty(self) -> Bool {
 
   prove every row in 0..max_side {
     @rows[row] == 0 or any column in 0..max_side { @has(Square { column, row }) }
-  } by {
-    some_bit_is_set(@rows[row])
   }
 
   self == Area.new()

@@ -37,17 +37,7 @@ pub fn Den.squares(self) -> List<Square> {
 
   var squares = List<Square>()
   for row in 0..@height {
-    invariant every square: Square {
-      squares.has(square) == (@contains(square) and square.row < row)
-    }
-
-    for column in 0..@width {
-      invariant every square: Square {
-        squares.has(square) == (@contains(square) and (square.row, square.column) < (row, column))
-      }
-
-      squares.push(Square { column, row })
-    }
+    for column in 0..@width { squares.push(Square { column, row }) }
   }
 
   squares

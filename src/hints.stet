@@ -137,10 +137,6 @@ fn longest_needed_run(layout: Layout, route: [Square]) -> List<Square> {
   var longest = List<Square>(), start = 0
   for index, square in route {
     invariant 0 <= start <= index and every done in start..index { is_forced(layout, route[done]) }
-    invariant every kept in longest { is_forced(layout, kept) and route.has(kept) }
-    invariant if longest.is_empty() {
-      every done in 0..index { not is_forced(layout, route[done]) }
-    }
 
     if not is_needed(layout, square) {
       start = index + 1
@@ -160,6 +156,7 @@ fn misplaced_arms(layout: Layout) -> List<Size> {
 
   var misplaced = List.filled_by(layout.routes.size, arm => Size(arm))
   for arm in 0..layout.routes.size {
+    // An arm stays only if she can still win with it there.
     invariant can_win_by_moving(layout, misplaced)
     invariant every kept in misplaced { kept < layout.routes.size }
     invariant every kept in misplaced {
@@ -187,7 +184,6 @@ fn without_arms(take layout: Layout, arms: [Size]) -> Layout {
   }
 
   for done, arm in arms {
-    invariant identical(layout.den, (old layout).den) and layout.spot == (old layout).spot
     invariant every other, route in (old layout).routes {
       if arms[..done].has(other) {
         layout.routes[other].is_empty()

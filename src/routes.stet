@@ -107,10 +107,6 @@ pub fn route_through(spot: Spot, waypoints: [Square]) -> Route {
   var route = List<Square>()
   for index, waypoint in waypoints {
     invariant route == meant_route(spot, waypoints[..index])
-    invariant every done in 0..index {
-      leg_start(spot, waypoints[..done], waypoints[done]).is_in_line_with(waypoints[done])
-    }
-
     invariant route.is_empty() == every named in waypoints[..index] { spot.covers(named) }
     invariant route.is_empty() or route.last() == waypoints[..index].last()
     invariant every named in waypoints[..index] { route.has(named) or spot.covers(named) }
@@ -119,11 +115,9 @@ pub fn route_through(spot: Spot, waypoints: [Square]) -> Route {
     if not at.is_in_line_with(waypoint) { fail NotInLine { from: at, to: waypoint } }
     spec from = at
     spec earlier = route
-    prove from == leg_start(spot, waypoints[..index], waypoint)
     while at != waypoint {
       invariant from.distance(at) + at.distance(waypoint) == from.distance(waypoint)
       invariant route == earlier + straight_run(from, waypoint)[..from.distance(at)]
-      invariant at == from or route.last() == at
 
       at = Square {
         column: at.column + (waypoint.column - at.column).sign(),

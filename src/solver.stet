@@ -20,6 +20,8 @@ pub spec fn is_solution(solution: Layout, start: Layout, avoiding: [Square]) -> 
 // and the arms that are already laid stay where they are.
 pub fn finish(layout: Layout, avoiding: [Square] = []) -> Layout? {
   claim if result is some(finished) { is_solution(finished, layout, avoiding) }
+
+  // It misses no solution, which is what lets a hint call a passage forced or a position lost.
   claim if result is none {
     every other: Layout { not is_solution(other, layout, avoiding) }
   }
@@ -107,7 +109,6 @@ fn Search.new(layout: Layout, spot: Spot, avoided: Area, watered: Area) -> Searc
   limits = curled.map(arm => den.arms[arm])
   possible = all_routes(spot, open.without(avoided), limits)
   for tried, route in possible {
-    invariant every reach in reaches { reach.is_allowed(layout, avoided) }
     invariant every earlier in possible[..tried] {
       if is_worth_laying(earlier, layout, avoided, watered) {
         any reach in reaches { reach.stands_for(earlier, layout) }
@@ -244,13 +245,9 @@ fn Search.assign(
       and every arm in asked { (old asked).has(arm) or @is_stuck(reach_by_arm, asked, arm) }
   }
 
-  for tried, arm in @reaches[id].arms {
+  for arm in @reaches[id].arms {
     invariant reach_by_arm == old reach_by_arm
     invariant (old asked).is_prefix_of(asked) and asked.all_distinct(other => other)
-    invariant every other in @reaches[id].arms[..tried] { asked.has(other) }
-    invariant every other in asked {
-      (old asked).has(other) or @is_stuck(reach_by_arm, asked, other)
-    }
 
     if asked.has(arm) { continue }
     asked.push(arm)

@@ -1,11 +1,8 @@
+// Why a flood that has stopped spreading holds all of the fresh water.
 part of area
 
 spec fn Area.has_at(self, column: Int, row: Int) -> Bool {
   0 <= column < max_side and 0 <= row < max_side and @has(Square { column, row })
-}
-
-proof fn some_bit_is_set(bits: u16) {
-  claim bits == 0 or any column in 0..16 { ((bits >> column) & 1) == 1 }
 }
 
 spec fn Area.has_fresh_water_of(self, layout: Layout) -> Bool {

@@ -188,17 +188,12 @@ proof fn starts_on_course(
   claim search.leads_to(goal, plan, choices)
 
   prove every arm, route in wanted.routes {
-    if has_work(route, start) { start.is_curled(arm) }
-  }
-
-  prove every arm, route in wanted.routes {
     if has_work(route, start) {
       start.spot is some(spot) and can_follow(start.den.arms[arm], spot, route)
     }
   }
 
   prove search.suits_arms(goal.reach_by_arm)
-  prove search.is_goal(goal)
   prove plan.open.has_water_of(wanted)
   prove every arm, route in wanted.routes {
     every egg: Square {

@@ -1,3 +1,4 @@
+// Why no route is missed, and why a route's waypoints lead back to it.
 part of routes
 
 spec fn has_start_of(routes: [Route], wanted: [Square]) -> Bool {
@@ -46,9 +47,6 @@ proof fn stays_straight(spot: Spot, route: [Square], first: Int, last: Int) {
   require is_unbroken(spot, route), is_straight(spot, route, first, last), last + 1 < route.size
   require square_before(spot, route, last).is_in_line_with(route[last + 1])
   claim is_straight(spot, route, first, last + 1)
-
-  prove square_before(spot, route, last) != route[last + 1]
-  prove route[last].touches(route[last + 1])
 }
 
 proof fn names_next_run(spot: Spot, waypoints: [Square], route: [Square], first: Int, last: Int) {
@@ -59,5 +57,4 @@ proof fn names_next_run(spot: Spot, waypoints: [Square], route: [Square], first:
   from = square_before(spot, route, first)
   prove leg_start(spot, waypoints, route[last]) == from
   prove straight_run(from, route[last]) == route[first..last + 1]
-  prove (waypoints + [route[last]])[..waypoints.size] == waypoints
 }

@@ -1,3 +1,4 @@
+// Why the search keeps to the arms that it may use, and never passes over a Goal.
 part of solver
 
 spec fn keeps_off(later: Layout, start: Layout, avoided: Area) -> Bool {
@@ -65,6 +66,7 @@ proof fn too_few_arms(
     now[arm] is some(held) and holders(now, held) == 1 and matching.has(held)
   }
 
+  // They hold different reaches, which need as many different arms.
   prove every arm in stuck {
     every other in stuck { arm == other or now[arm] != now[other] }
   }
@@ -171,7 +173,6 @@ proof fn stays_on_course(
   require not plan.reach_by_arm.has(chosen)
   claim search.leads_to(goal, next, remaining)
 
-  prove is_part_of(next.reach_by_arm, goal.reach_by_arm)
   prove next.open.has_water_of(goal.solution)
   prove every id in choices {
     every egg: Square {
