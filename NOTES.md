@@ -11,7 +11,9 @@
 3. A move that keeps those rules is never refused, and one that is refused changes nothing.
 4. A cluster is safe exactly when an arm touches it and open water leads from it to the sea. I win exactly when all are safe.
 5. Every den that I am given can be solved.
-6. A hint never lies: if it says that an arm must use a passage, there is no way to finish without it.
+6. A hint never lies: if it says that an arm must use a passage, there is no way to finish without it. If it calls my spot or my position lost, it is, and what it suggests leads to a win.
+7. A move does just what I typed, and `undo` takes back just the last one.
+8. A size and a number always give the same den, in later builds too.
 
 ## Other rules
 - Squares touch only along a side. Neither arms nor water go diagonally.
@@ -20,9 +22,10 @@
 - An arm's length doesn't count her body. A turn on the square at her side counts as a bend.
 - Squares of her body that are named before an arm has left it are skipped, and so is a square that is named twice running.
 - Laying an arm that is already laid replaces its whole route.
+- A move that changes nothing leaves nothing to undo.
 - A cluster that has neither an arm nor water is in both lists, and is drawn as smothered.
 - Any safe arrangement wins, not just the one that the den was built around. Play may go on after a win.
 - A hint takes the spot and the laid arms as fixed, so an arm that stops short may be called misplaced. It names at most three squares of a passage. A second hint, with no move between, gives the move.
 - `solution` shows an arrangement, and leaves the player's own as it is.
-- A size and a number always give the same den. `new` keeps the size and takes the next number unless it's told otherwise, and can't be undone. Nothing is saved.
+- `new` keeps the size and takes the next number unless it's told otherwise, and can't be undone. Nothing is saved.
 - The program exits with 0 after `quit` or the end of its input, 1 if the input can't be read, and 2 for a wrong option.

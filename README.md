@@ -40,12 +40,19 @@ Arm 4 touches the eggs at b2, but it has cut off their water: `~` is fresh and `
 - Each arm is one unbroken line from her side, within its length and its limit on bends.
 - A spot or a route that keeps the rules is accepted, and a refused move changes nothing.
 - A cluster counts as safe exactly when an arm touches it and a path of open water leads from the entrance to its side. A den counts as won exactly when all are safe.
+- An arm runs straight to each square that you name, in order, and stops at the last. Squares of her body at the start are skipped.
+- `sit` seats her there and curls up every arm. `arm` and `lift` change just that arm. `undo` brings back the position before the last move that changed anything. No other command but `new` changes the position.
+- The search behind the hints misses no solution, in a den of any size. So a hinted passage can't be avoided from where you are, a spot or a position that is called lost is lost, and each arm that you're told to lift is in the way even once the others named are lifted. If you can still win, you're never told to take anything back.
+- That search keeps the den, her spot and the arms that are laid, and the squares that a hint gives for an arm lay the route that it found.
+
+The proofs begin once a line has been read as a command, and end before the reply is put into words. They don't show that a search finishes, or that nothing panics.
 
 **Checked on every call**
 - Each new den has an arrangement that wins by those rules.
-- Each arrangement that a hint's move is taken from wins too.
+- Each arrangement that the search finds wins too. The rest of a hint is proved from that check: its spot is good, lifting its arms is enough, its move leads to a win, and if it says that no passage is forced, none is.
 
 **Only tested**
-- That a hinted passage can't be avoided, and that a position which a hint calls lost is lost. Hints are compared with trying every arrangement in tiny dens, and followed to a win in real ones.
-- That building a den finishes, and gives one where the spot and the water matter.
-- Turning what you type into a route, undo, and the picture and lists that are printed.
+- That those checks pass, and that building a den or finding a hint finishes. Hints are compared with trying every arrangement in tiny dens, and followed to a win in real ones of each size.
+- That the spot and the water matter in the dens that are picked.
+- That a size and a number always give the same den. 101 small, 31 medium and 13 large ones are pinned.
+- Reading what you type as a command, the words of hints and refusals, the picture and its lists, and the exit codes.
