@@ -170,3 +170,14 @@ test "both hints put stars on the passage, and nowhere else" {
     """
   expect game.enter("hint") == "{starred}\nTry: arm 4 c3 c2"
 }
+
+test "squares that two arms can share out between them aren't hinted as one passage" {
+  var game = Game.new(Puzzle.new(:small, 105))
+  _ = game.enter("sit g4")
+  :passage(passage, _) = hints.suggest(game.layout) else panic("no passage was hinted")
+
+  // Every win covers f5, e5 and e6, but in this one arm 1 ends on e5 and arm 4 goes by on e6.
+  for move in ["arm 1 e5", "arm 2 h2 i2", "arm 3 g2 e2", "arm 4 g6 e6 e7"] { _ = game.enter(move) }
+  expect game.status().ends_with(wording.victory)
+  expect game.layout.routes.any(route => passage.all(square => route.has(square)))
+}
