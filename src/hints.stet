@@ -29,6 +29,9 @@ pub spec fn Hint.is_true_of(self, layout: Layout) -> Bool {
     :passage(squares, move) => move.leads_to_a_win(layout)
       and 1 <= squares.size <= 3
       and every square in squares { is_forced(layout, square) and move.route.has(square) }
+      and every win: Layout {
+        if is_solution(win, layout, []) { win.has_arm_through(squares) }
+      }
     :free_choice(move) => move.leads_to_a_win(layout)
       and every square: Square { not is_forced(layout, square) }
   }

@@ -159,6 +159,13 @@ pub spec fn Layout.has_arm_on(self, square: Square) -> Bool {
   any route in @routes { route.has(square) }
 }
 
+// Whether one arm lies on all of the passage. An empty list is no passage.
+pub spec fn Layout.has_arm_through(self, passage: [Square]) -> Bool {
+  any route in @routes {
+    not passage.is_empty() and every square in passage { route.has(square) }
+  }
+}
+
 // Whether it comes from `start` just by laying arms that were curled up there.
 pub spec fn Layout.builds_on(self, start: Layout) -> Bool {
   identical(@den, start.den)
