@@ -11,7 +11,7 @@
 3. A move that keeps those rules is never refused, and one that is refused changes nothing.
 4. A cluster is safe exactly when an arm touches it and open water leads from it to the sea. I win exactly when all are safe.
 5. Every den that I am given can be solved.
-6. A hint never lies: if it says that an arm must use a passage, there is no way to finish without it. If it calls my spot or my position lost, it is, and what it suggests leads to a win.
+6. A hint never lies: if it says that an arm must use a passage, every way to finish has one arm on all of it. If it calls my spot or my position lost, it is, and what it suggests leads to a win.
 7. A move does just what I typed, and `undo` takes back just the last one.
 8. A size and a number always give the same den, in later builds too.
 

@@ -2,7 +2,7 @@
 // and not just the arrangement that the den was built around.
 import ./eggs
 import ./grid { Spot, Square }
-import ./layout { Layout, Route }
+import ./layout { Layout, Route, runs_through }
 import ./solver { is_solution }
 
 // A passage is cut to this many squares, which leaves the player most of an arm to work out.
@@ -14,7 +14,7 @@ pub type Hint =
   | solved
   | sit(Spot)                             // She isn't seated, or has no solution where she is.
   | lift(arms: List<Size>)                // There is no solution unless these arms change.
-  | passage(squares: List<Square>, Move)  // Every solution covers these squares, as the move does.
+  | passage(squares: List<Square>, Move)  // Every solution has one arm on all of these squares.
   | free_choice(Move)                     // No square is in every solution.
 
 // What each kind of hint promises the player.
@@ -28,12 +28,10 @@ pub spec fn Hint.is_true_of(self, layout: Layout) -> Bool {
       and every kept in arms { not can_win_by_moving(layout, all_but(arms, kept)) }
     :passage(squares, move) => move.leads_to_a_win(layout)
       and 1 <= squares.size <= 3
-      and every square in squares { is_forced(layout, square) and move.route.has(square) }
-      and every win: Layout {
-        if is_solution(win, layout, []) { win.has_arm_through(squares) }
-      }
+      and is_forced(layout, squares)
+      and runs_through(move.route, squares)
     :free_choice(move) => move.leads_to_a_win(layout)
-      and every square: Square { not is_forced(layout, square) }
+      and every square: Square { not is_forced(layout, [square]) }
   }
 }
 
@@ -59,11 +57,15 @@ spec fn moves_only(later: Layout, layout: Layout, arms: [Size]) -> Bool {
 
 spec fn all_but(arms: [Size], kept: Size) -> [Size] { arms.filter(arm => arm != kept) }
 
-// Whether the square is still free, and every way to finish lays an arm on it.
-spec fn is_forced(layout: Layout, square: Square) -> Bool {
-  not layout.has_arm_on(square) and every win: Layout {
-    if is_solution(win, layout, []) { win.has_arm_on(square) }
+// Whether the passage is still free, and every way to finish lays one arm on all of it.
+spec fn is_forced(layout: Layout, passage: [Square]) -> Bool {
+  is_free(layout, passage) and every win: Layout {
+    if is_solution(win, layout, []) { win.has_arm_through(passage) }
   }
+}
+
+spec fn is_free(layout: Layout, squares: [Square]) -> Bool {
+  every square in squares { not layout.has_arm_on(square) }
 }
 
 spec fn Move.leads_to_a_win(self, layout: Layout) -> Bool {
@@ -88,10 +90,11 @@ pub fn suggest(layout: Layout) -> Hint {
   :sit(good_spots.first() else panic("the den has no solution"))
 }
 
-fn is_needed(layout: Layout, square: Square) -> Bool {
-  claim if any win: Layout { is_solution(win, layout, []) } { result == is_forced(layout, square) }
+fn is_needed(layout: Layout, passage: [Square]) -> Bool {
+  proved require is_free(layout, passage)
+  claim result == is_forced(layout, passage)
 
-  solver.finish(layout, avoiding: [square]) is none
+  solver.finish(layout, avoiding: passage) is none
 }
 
 // A square that every solution needs has to be in this one, so only its squares are tried.
@@ -114,12 +117,12 @@ fn next_step(layout: Layout, finished: Layout) -> Hint {
 
   prove every index, move in moves {
     if run.is_empty() {
-      runs[index].is_empty() and every square in move.route { not is_forced(layout, square) }
+      runs[index].is_empty() and every square in move.route { not is_forced(layout, [square]) }
     }
   }
 
   prove every square: Square {
-    if is_forced(layout, square) {
+    if is_forced(layout, [square]) {
       any move in moves { move.route.has(square) }
     }
   }
@@ -130,22 +133,26 @@ fn next_step(layout: Layout, finished: Layout) -> Hint {
   :passage(run[start..].first_items(longest_passage), moves[best])
 }
 
+// Two arms might share out a run of needed squares, so each run is tried as a whole.
 fn longest_needed_run(layout: Layout, route: [Square]) -> List<Square> {
-  proved require any win: Layout { is_solution(win, layout, []) }
-  claim every square in result { is_forced(layout, square) and route.has(square) }
+  proved require is_free(layout, route)
   claim if result.is_empty() {
-    every square in route { not is_forced(layout, square) }
+    every square in route { not is_forced(layout, [square]) }
+  } else {
+    is_forced(layout, result) and runs_through(route, result)
   }
 
-  var longest = List<Square>(), start = 0
-  for index, square in route {
-    invariant 0 <= start <= index and every done in start..index { is_forced(layout, route[done]) }
-
-    if not is_needed(layout, square) {
-      start = index + 1
-    } else if index - start >= longest.size {
-      longest = copy route[start..index + 1]
+  var longest = List<Square>()
+  for index in 0..route.size {
+    invariant longest.size <= index
+    invariant if longest.is_empty() {
+      every square in route[..index] { not is_forced(layout, [square]) }
+    } else {
+      is_forced(layout, longest) and runs_through(route, longest)
     }
+
+    longer = route[index - longest.size..index + 1]
+    if is_needed(layout, longer) { longest = copy longer }
   }
 
   longest

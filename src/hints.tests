@@ -2,8 +2,8 @@ import ./builder { DenSize }
 import ./model { every_solution, tiny_layout }
 import ./puzzle { Puzzle }
 
-fn is_in_all(solutions: [Layout], square: Square) -> Bool {
-  solutions.all(solution => solution.arm_at(square) is not none)
+fn is_in_all(solutions: [Layout], passage: [Square]) -> Bool {
+  solutions.all(solution => solution.routes.any(route => passage.all(square => route.has(square))))
 }
 
 fn is_in_any(solutions: [Layout], move: Move) -> Bool {
@@ -39,13 +39,13 @@ fn check_hint(layout: Layout) -> Text {
     }
     :passage(squares, move) => {
       expect not squares.is_empty() and is_in_any(solutions, move)
-      expect squares.all(square => is_in_all(solutions, square) and move.route.has(square))
+      expect is_in_all(solutions, squares) and squares.all(square => move.route.has(square))
       "passage"
     }
     :free_choice(move) => {
       expect is_in_any(solutions, move)
       free = layout.den.squares().filter(square => layout.arm_at(square) is none)
-      expect not free.any(square => is_in_all(solutions, square))
+      expect not free.any(square => is_in_all(solutions, [square]))
       "free choice"
     }
   }
@@ -71,6 +71,6 @@ test "in real dens, no hint contradicts the arrangement that the den was built a
     layout.lift(arm)
     hint = suggest(layout)
     expect hint is :solved | :passage(_, _) | :free_choice(_)
-    if hint is :passage(squares, _) { expect squares.all(square => is_in_all([solution], square)) }
+    if hint is :passage(squares, _) { expect is_in_all([solution], squares) }
   }
 }

@@ -159,11 +159,13 @@ pub spec fn Layout.has_arm_on(self, square: Square) -> Bool {
   any route in @routes { route.has(square) }
 }
 
-// Whether one arm lies on all of the passage. An empty list is no passage.
 pub spec fn Layout.has_arm_through(self, passage: [Square]) -> Bool {
-  any route in @routes {
-    not passage.is_empty() and every square in passage { route.has(square) }
-  }
+  any route in @routes { runs_through(route, passage) }
+}
+
+// Whether the route lies on all of the passage. An empty list is no passage.
+pub spec fn runs_through(route: [Square], passage: [Square]) -> Bool {
+  not passage.is_empty() and every square in passage { route.has(square) }
 }
 
 // Whether it comes from `start` just by laying arms that were curled up there.

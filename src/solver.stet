@@ -3,22 +3,21 @@ import ./area { Area }
 import ./den { Arm }
 import ./eggs
 import ./grid { Spot, Square }
-import ./layout { Layout, Route }
+import ./layout { Layout, Route, runs_through }
 import ./routes { all_routes, can_follow, can_stop_short, fits, is_possible }
 import ./water
 
 part proofs/solver, proofs/reaches
 
-// A way to win from `start` that lays no more arms on the squares to avoid.
+// A way to win from `start` in which no arm runs through the passage to avoid.
 pub spec fn is_solution(solution: Layout, start: Layout, avoiding: [Square]) -> Bool {
-  solution.builds_on(start)
-    and eggs.is_won(solution)
-    and every square in avoiding { start.has_arm_on(square) or not solution.has_arm_on(square) }
+  solution.builds_on(start) and eggs.is_won(solution) and not solution.has_arm_through(avoiding)
 }
 
-// Lays curled arms, none of them on the squares to avoid, until every cluster is safe. The mother
-// and the arms that are already laid stay where they are.
+// Lays curled arms, none of them on all of the passage to avoid, until every cluster is safe. The
+// mother and the arms that are already laid stay where they are.
 pub fn finish(layout: Layout, avoiding: [Square] = []) -> Layout? {
+  proved require not layout.has_arm_through(avoiding)
   claim if result is some(finished) { is_solution(finished, layout, avoiding) }
 
   // It misses no solution, which is what lets a hint call a passage forced or a position lost.
@@ -26,24 +25,25 @@ pub fn finish(layout: Layout, avoiding: [Square] = []) -> Layout? {
     every other: Layout { not is_solution(other, layout, avoiding) }
   }
 
-  finished = try arrange(layout, avoided: Area.of(avoiding), watered: Area.of(layout.den.eggs))
+  finished = try arrange(layout, avoided: avoiding, watered: Area.of(layout.den.eggs))
   if not eggs.are_all_safe(finished) { panic("the solver left a cluster unsafe") }
   finished
 }
 
 // Touches every cluster, as a player might who has forgotten about the water.
 pub fn finish_carelessly(layout: Layout) -> Layout? {
-  arrange(layout, avoided: Area.new(), watered: Area.new())
+  arrange(layout, avoided: [], watered: Area.new())
 }
 
 // Touches every cluster, and leaves fresh water to those in `watered`.
-fn arrange(layout: Layout, avoided: Area, watered: Area) -> Layout? {
+fn arrange(layout: Layout, avoided: [Square], watered: Area) -> Layout? {
+  proved require not layout.has_arm_through(avoided)
   claim every wanted: Layout {
     if is_wanted(wanted, layout, avoided, watered) { result is not none }
   }
 
   claim if result is some(arranged) {
-    arranged.builds_on(layout) and keeps_off(arranged, layout, avoided)
+    arranged.builds_on(layout) and not arranged.has_arm_through(avoided)
   }
 
   search = Search.new(layout, try layout.spot, avoided, watered)
@@ -60,7 +60,7 @@ fn arrange(layout: Layout, avoided: Area, watered: Area) -> Layout? {
   plan = try search.complete(start, choices)
   var arranged = layout
   for arm, reach in plan.reach_by_arm {
-    invariant arranged.builds_on(layout) and keeps_off(arranged, layout, avoided)
+    invariant arranged.builds_on(layout) and not arranged.has_arm_through(avoided)
 
     if reach is some(id) {
       arranged.lay(arm, search.reaches[id].route) catch _ { panic("the solver broke a rule") }
@@ -92,7 +92,7 @@ fn Plan.new(layout: Layout) -> Plan {
   }
 }
 
-fn Search.new(layout: Layout, spot: Spot, avoided: Area, watered: Area) -> Search {
+fn Search.new(layout: Layout, spot: Spot, avoided: [Square], watered: Area) -> Search {
   proved require layout.spot == spot
   claim every reach in result.reaches { reach.is_allowed(layout, avoided) }
   claim result.watered == watered and result.entrance == layout.den.entrance
@@ -107,7 +107,7 @@ fn Search.new(layout: Layout, spot: Spot, avoided: Area, watered: Area) -> Searc
   curled = layout.curled_arms()
   var reaches = List<Reach>()
   limits = curled.map(arm => den.arms[arm])
-  possible = all_routes(spot, open.without(avoided), limits)
+  possible = all_routes(spot, open, limits)
   for tried, route in possible {
     invariant every earlier in possible[..tried] {
       if is_worth_laying(earlier, layout, avoided, watered) {
@@ -128,7 +128,8 @@ fn Search.new(layout: Layout, spot: Spot, avoided: Area, watered: Area) -> Searc
       }
     }
 
-    if not has_idle_tip and open.without(area).waters(watered, den.entrance) {
+    is_avoided = not avoided.is_empty() and avoided.all(square => area.has(square))
+    if not has_idle_tip and not is_avoided and open.without(area).waters(watered, den.entrance) {
       arms = curled.filter(arm => fits(den.arms[arm], spot, route))
       prove Reach { route, area, tends, arms }.stands_for(route, layout)
       reaches.push(Reach { route, area, tends, arms })
@@ -140,15 +141,7 @@ fn Search.new(layout: Layout, spot: Spot, avoided: Area, watered: Area) -> Searc
   prove every route: Route {
     if is_worth_laying(route, layout, avoided, watered) { possible.has(route) }
   } by {
-    worthwhile_route_is_possible(
-      route,
-      layout,
-      avoided,
-      watered,
-      spot,
-      open.without(avoided),
-      limits,
-    )
+    worthwhile_route_is_possible(route, layout, avoided, watered, spot, open, limits)
   }
 
   prove every wanted: Layout {

@@ -10,7 +10,7 @@ test "a cluster with one free side can't have both an arm and water" {
 
 test "nothing can be laid before she sits" { expect finish(Layout.new(cove())) is none }
 
-test "it lays arms around the squares to avoid" {
+test "it lays arms around the passage to avoid" {
   picture = """
     ....o.
     ......
@@ -19,7 +19,13 @@ test "it lays arms around the squares to avoid" {
   layout = layout_of(den_of(picture, [(3, 0)]), "a1", [])
   expect finish(layout)?.routes == [squares("c1 d1")]
   expect finish(layout, avoiding: squares("d1"))?.routes == [squares("c2 d2 e2")]
-  expect finish(layout, avoiding: squares("d1 e2")) is none
+  expect finish(layout, avoiding: squares("c1 d1"))?.routes == [squares("c2 d2 e2")]
+
+  // An arm may lie on a part of it.
+  expect finish(layout, avoiding: squares("d1 d2"))?.routes == [squares("c1 d1")]
+
+  short_armed = layout_of(den_of(picture, [(2, 0)]), "a1", [])
+  expect finish(short_armed, avoiding: squares(each("c1", "d1", "c1 d1"))) is none
 }
 
 test "it finds a solution exactly when trying everything does" {

@@ -2,9 +2,9 @@
 part of solver
 
 // An arrangement of the kind that `arrange` looks for.
-spec fn is_wanted(wanted: Layout, start: Layout, avoided: Area, watered: Area) -> Bool {
+spec fn is_wanted(wanted: Layout, start: Layout, avoided: [Square], watered: Area) -> Bool {
   wanted.builds_on(start)
-    and keeps_off(wanted, start, avoided)
+    and not wanted.has_arm_through(avoided)
     and waters_all(wanted, watered)
     and every egg in start.den.eggs { eggs.is_touched(wanted, egg) }
 }
@@ -37,7 +37,7 @@ spec fn begins_an_arm(route: [Square], wanted: Layout, start: Layout) -> Bool {
   any arm, whole in wanted.routes { route.is_prefix_of(whole) and start.is_curled(arm) }
 }
 
-spec fn is_worth_laying(route: [Square], start: Layout, avoided: Area, watered: Area) -> Bool {
+spec fn is_worth_laying(route: [Square], start: Layout, avoided: [Square], watered: Area) -> Bool {
   has_working_tip(route, start) and any wanted: Layout {
     is_wanted(wanted, start, avoided, watered) and begins_an_arm(route, wanted, start)
   }
@@ -71,17 +71,14 @@ spec fn has_reaches_for(reaches: [Reach], wanted: Layout, start: Layout) -> Bool
 proof fn worthwhile_route_is_possible(
   route: [Square],
   start: Layout,
-  avoided: Area,
+  avoided: [Square],
   watered: Area,
   spot: Spot,
   open: Area,
   limits: [Arm],
 ) {
   require is_worth_laying(route, start, avoided, watered), start.spot == spot
-  require every square: Square {
-    open.has(square) == (water.is_open(start, square) and not avoided.has(square))
-  }
-
+  require every square: Square { open.has(square) == water.is_open(start, square) }
   require every arm, limit in start.den.arms {
     if start.is_curled(arm) { limits.has(limit) }
   }
@@ -111,7 +108,7 @@ proof fn idle_tips_are_not_missed(
   reaches: [Reach],
   wanted: Layout,
   start: Layout,
-  avoided: Area,
+  avoided: [Square],
   watered: Area,
 ) {
   require is_wanted(wanted, start, avoided, watered)

@@ -1,15 +1,8 @@
 // Why the search keeps to the arms that it may use, and never passes over a Goal.
 part of solver
 
-spec fn keeps_off(later: Layout, start: Layout, avoided: Area) -> Bool {
-  every square: Square {
-    if avoided.has(square) { start.has_arm_on(square) or not later.has_arm_on(square) }
-  }
-}
-
-spec fn Reach.is_allowed(self, start: Layout, avoided: Area) -> Bool {
-  (every arm in @arms { start.is_curled(arm) })
-    and every square in @route { not avoided.has(square) }
+spec fn Reach.is_allowed(self, start: Layout, avoided: [Square]) -> Bool {
+  (every arm in @arms { start.is_curled(arm) }) and not runs_through(@route, avoided)
 }
 
 // Whether each arm that has a reach is one that the reach fits.
