@@ -181,3 +181,12 @@ test "squares that two arms can share out between them aren't hinted as one pass
   expect game.status().ends_with(wording.victory)
   expect game.layout.routes.any(route => passage.all(square => route.has(square)))
 }
+
+test "an arm that is laid to the end of the stars is taken on from there, and not called lost" {
+  var game = Game.new(Puzzle.new(:small, 3))
+  _ = game.enter("sit h3")
+  expect game.enter("hint").contains("an arm must use the passage at f3 e3 d3 ")
+  _ = game.enter("arm 4 d3")
+  expect game.enter("hint").contains("an arm must use the passage at c3 c2 ")
+  expect game.enter("hint").ends_with("Try: arm 4 c3 c2")
+}
