@@ -41,7 +41,7 @@ spec fn is_good_spot(layout: Layout, spot: Spot) -> Bool {
   }
 }
 
-// Whether she can win where she sits, if these are the only laid arms that may change.
+// Whether she can win where she sits, if these are the only arms that may be taken back.
 spec fn can_win_by_moving(layout: Layout, arms: [Size]) -> Bool {
   any win: Layout { eggs.is_won(win) and moves_only(win, layout, arms) }
 }
@@ -51,7 +51,7 @@ spec fn moves_only(later: Layout, layout: Layout, arms: [Size]) -> Bool {
     and layout.spot is not none
     and later.spot == layout.spot
     and every arm, route in layout.routes {
-      arms.has(arm) or route.is_empty() or later.routes.get(arm) == route
+      arms.has(arm) or (later.routes.get(arm) is some(now) and route.is_prefix_of(now))
     }
 }
 
@@ -69,7 +69,7 @@ spec fn is_free(layout: Layout, squares: [Square]) -> Bool {
 }
 
 spec fn Move.leads_to_a_win(self, layout: Layout) -> Bool {
-  layout.is_curled(@arm) and not @route.is_empty() and any win: Layout {
+  layout.routes.get(@arm) is some(laid) and laid.size < @route.size and any win: Layout {
     is_solution(win, layout, []) and win.routes.get(@arm) == @route
   }
 }

@@ -168,12 +168,14 @@ pub spec fn runs_through(route: [Square], passage: [Square]) -> Bool {
   not passage.is_empty() and every square in passage { route.has(square) }
 }
 
-// Whether it comes from `start` just by laying arms that were curled up there.
+// Whether it comes from `start` with nothing taken back, by laying arms or making them longer.
 pub spec fn Layout.builds_on(self, start: Layout) -> Bool {
   identical(@den, start.den)
     and start.spot is not none
     and @spot == start.spot
-    and every arm, route in start.routes { route.is_empty() or @routes.get(arm) == route }
+    and every arm, route in start.routes {
+      @routes.get(arm) is some(now) and route.is_prefix_of(now)
+    }
 }
 
 pub fn Layout.is_under_mother(self, square: Square) -> Bool {

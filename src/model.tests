@@ -1,5 +1,5 @@
-// A slow, plain solver to check the real one and the hints against. It tries every way to lay
-// every arm, and asks only the proved rules whether that is allowed and safe.
+// A slow, plain solver to check the real one and the hints against. It tries every way to lay or
+// lengthen every arm, and asks only the proved rules whether that is allowed and safe.
 import random
 import ./den { Arm, Den }
 import ./eggs
@@ -8,10 +8,8 @@ import ./layout { Layout }
 
 pub fn every_solution(layout: Layout) -> List<Layout> {
   var layouts: List<Layout> = [layout]
-  for arm, route in layout.routes {
-    if route.is_empty() {
-      layouts += layouts.flat_map(partial => every_extension(partial, arm))
-    }
+  for arm in 0..layout.routes.size {
+    layouts += layouts.flat_map(partial => every_extension(partial, arm))
   }
 
   layouts.filter(finished => eggs.are_all_safe(finished))
