@@ -25,7 +25,7 @@
 - A move that changes nothing leaves nothing to undo.
 - A cluster that has neither an arm nor water is in both lists, and is drawn as smothered.
 - Any safe arrangement wins, not just the one that the den was built around. Play may go on after a win.
-- A hint takes the spot and the laid arms as fixed, so an arm that stops short may be called misplaced. It names at most three squares of a passage. A second hint, with no move between, gives the move.
+- To a hint, finishing from here means laying arms or making them longer, with nothing taken back. It names at most three squares of a passage. A second hint, with no move between, gives the move, as the arm's whole route.
 - `solution` shows an arrangement, and leaves the player's own as it is.
 - `new` keeps the size and takes the next number unless it's told otherwise, and can't be undone. Nothing is saved.
 - The program exits with 0 after `quit` or the end of its input, 1 if the input can't be read, and 2 for a wrong option.

@@ -42,8 +42,8 @@ Arm 4 touches the eggs at b2, but it has cut off their water: `~` is fresh and `
 - A cluster counts as safe exactly when an arm touches it and a path of open water leads from the entrance to its side. A den counts as won exactly when all are safe.
 - An arm runs straight to each square that you name, in order, and stops at the last. Squares of her body at the start are skipped.
 - `sit` seats her there and curls up every arm. `arm` and `lift` change just that arm. `undo` brings back the position before the last move that changed anything. No other command but `new` changes the position.
-- The search behind the hints misses no solution, in a den of any size. So every win from where you are has one arm on all of a hinted passage, a spot or a position that is called lost is lost, and each arm that you're told to lift is in the way even once the others named are lifted. If you can still win, you're never told to take anything back.
-- That search keeps the den, her spot and the arms that are laid, and the squares that a hint gives for an arm lay the route that it found.
+- The search behind the hints misses no solution, in a den of any size. So every win from where you are has one arm on all of a hinted passage, a spot or a position that is called lost is lost, and each arm that you're told to lift is in the way even once the others named are lifted. If you can still win by laying arms or making them longer, you're never told to take anything back.
+- That search keeps the den, her spot and every square of the arms that are laid, and the squares that a hint gives for an arm lay the route that it found.
 
 The proofs begin once a line has been read as a command, and end before the reply is put into words. They don't show that a search finishes, or that nothing panics.
 

@@ -187,6 +187,8 @@ test "an arm that is laid to the end of the stars is taken on from there, and no
   _ = game.enter("sit h3")
   expect game.enter("hint").contains("an arm must use the passage at f3 e3 d3 ")
   _ = game.enter("arm 4 d3")
+  expect game.enter("hint").contains("an arm must use the passage at i5 i6 j6 ")
+  for move in ["arm 2 i6 j6", "arm 3 h6 g6", "arm 1 e4"] { _ = game.enter(move) }
   expect game.enter("hint").contains("an arm must use the passage at c3 c2 ")
   expect game.enter("hint").ends_with("Try: arm 4 c3 c2")
 }

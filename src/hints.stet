@@ -8,12 +8,13 @@ import ./solver { is_solution }
 // A passage is cut to this many squares, which leaves the player most of an arm to work out.
 const longest_passage = 3
 
+// The route is the arm's whole route, with any part of it that is laid already.
 pub data Move { arm: Size, route: Route }
 
 pub type Hint =
   | solved
   | sit(Spot)                             // She isn't seated, or has no solution where she is.
-  | lift(arms: List<Size>)                // There is no solution unless these arms change.
+  | lift(arms: List<Size>)                // There is no solution unless these arms are taken back.
   | passage(squares: List<Square>, Move)  // Every solution has one arm on all of these squares.
   | free_choice(Move)                     // No square is in every solution.
 
@@ -59,13 +60,9 @@ spec fn all_but(arms: [Size], kept: Size) -> [Size] { arms.filter(arm => arm != 
 
 // Whether the passage is still free, and every way to finish lays one arm on all of it.
 spec fn is_forced(layout: Layout, passage: [Square]) -> Bool {
-  is_free(layout, passage) and every win: Layout {
+  (every square in passage { not layout.has_arm_on(square) }) and every win: Layout {
     if is_solution(win, layout, []) { win.has_arm_through(passage) }
   }
-}
-
-spec fn is_free(layout: Layout, squares: [Square]) -> Bool {
-  every square in squares { not layout.has_arm_on(square) }
 }
 
 spec fn Move.leads_to_a_win(self, layout: Layout) -> Bool {
@@ -91,10 +88,10 @@ pub fn suggest(layout: Layout) -> Hint {
 }
 
 fn is_needed(layout: Layout, passage: [Square]) -> Bool {
-  proved require is_free(layout, passage)
   claim result == is_forced(layout, passage)
 
-  solver.finish(layout, avoiding: passage) is none
+  passage.all(square => layout.arm_at(square) is none)
+    and solver.finish(layout, avoiding: passage) is none
 }
 
 // A square that every solution needs has to be in this one, so only its squares are tried.
@@ -103,14 +100,14 @@ fn next_step(layout: Layout, finished: Layout) -> Hint {
   claim result is :passage(_, _) | :free_choice(_)
   claim result.is_true_of(layout)
 
-  moves = layout.curled_arms()
-    .map(arm => Move { arm, route: finished.routes[arm] })
-    .filter(move => not move.route.is_empty())
+  moves = List
+    .filled_by(layout.routes.size, arm => Move { arm, route: finished.routes[arm] })
+    .filter(move => move.route.size > layout.routes[move.arm].size)
   runs = moves.map(move => longest_needed_run(layout, move.route))
-  best = runs.find_max_by(run => run.size) else panic("an unsolved den needs another arm")
+  best = runs.find_max_by(run => run.size) else panic("an unsolved den needs another move")
   run = runs[best]
   prove every arm, route in finished.routes {
-    if layout.is_curled(arm) and not route.is_empty() {
+    if route.size > layout.routes[arm].size {
       any move in moves { move.route == route }
     }
   }
@@ -135,7 +132,6 @@ fn next_step(layout: Layout, finished: Layout) -> Hint {
 
 // Two arms might share out a run of needed squares, so each run is tried as a whole.
 fn longest_needed_run(layout: Layout, route: [Square]) -> List<Square> {
-  proved require is_free(layout, route)
   claim if result.is_empty() {
     every square in route { not is_forced(layout, [square]) }
   } else {

@@ -74,3 +74,14 @@ test "in real dens, no hint contradicts the arrangement that the den was built a
     if hint is :passage(squares, _) { expect is_in_all([solution], squares) }
   }
 }
+
+test "in real dens, arms that stop short on their right routes are never called misplaced" {
+  solution = Puzzle.new(each(DenSize.all), 7).solution
+  var layout = copy solution
+  for arm, route in solution.routes {
+    layout.lay(arm, route[..route.size / 2])
+    hint = suggest(layout)
+    expect hint is :passage(_, _) | :free_choice(_)
+    if hint is :passage(squares, _) { expect is_in_all([solution], squares) }
+  }
+}

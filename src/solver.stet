@@ -1,6 +1,5 @@
 // Finds a way to make every cluster safe, or shows by a full search that there is none.
 import ./area { Area }
-import ./den { Arm }
 import ./eggs
 import ./grid { Spot, Square }
 import ./layout { Layout, Route, runs_through }
@@ -14,8 +13,8 @@ pub spec fn is_solution(solution: Layout, start: Layout, avoiding: [Square]) -> 
   solution.builds_on(start) and eggs.is_won(solution) and not solution.has_arm_through(avoiding)
 }
 
-// Lays curled arms, none of them on all of the passage to avoid, until every cluster is safe. The
-// mother and the arms that are already laid stay where they are.
+// Lays arms or makes them longer, none of them on all of the passage to avoid, until every cluster
+// is safe. The mother stays where she is, and no square of an arm is taken back.
 pub fn finish(layout: Layout, avoiding: [Square] = []) -> Layout? {
   proved require not layout.has_arm_through(avoiding)
   claim if result is some(finished) { is_solution(finished, layout, avoiding) }
@@ -70,7 +69,8 @@ fn arrange(layout: Layout, avoided: [Square], watered: Area) -> Layout? {
   arranged
 }
 
-// A route that is worth laying, with the clusters that it tends and the curled arms that it fits.
+// A route that is worth laying, with the open water that it fills, the neglected clusters that it
+// tends and the arms that can take it.
 type Reach { route: Route, area: Area, tends: Area, arms: List<Size> }
 
 // A position in `Search.reaches`.
@@ -104,10 +104,11 @@ fn Search.new(layout: Layout, spot: Spot, avoided: [Square], watered: Area) -> S
 
   den = layout.den
   Plan { open, neglected, .. } = Plan.new(layout)
-  curled = layout.curled_arms()
   var reaches = List<Reach>()
-  limits = curled.map(arm => den.arms[arm])
-  possible = all_routes(spot, open, limits)
+
+  // Every route starts at her side, so one that makes an arm longer begins on that arm's squares.
+  room = open.union(Area.of(layout.routes.flat_map(route => route)))
+  possible = all_routes(spot, room, den.arms)
   for tried, route in possible {
     invariant every earlier in possible[..tried] {
       if is_worth_laying(earlier, layout, avoided, watered) {
@@ -129,10 +130,13 @@ fn Search.new(layout: Layout, spot: Spot, avoided: [Square], watered: Area) -> S
     }
 
     is_avoided = not avoided.is_empty() and avoided.all(square => area.has(square))
-    if not has_idle_tip and not is_avoided and open.without(area).waters(watered, den.entrance) {
-      arms = curled.filter(arm => fits(den.arms[arm], spot, route))
-      prove Reach { route, area, tends, arms }.stands_for(route, layout)
-      reaches.push(Reach { route, area, tends, arms })
+    if has_idle_tip or is_avoided { continue }
+
+    arms = arms_that_can_take(layout, spot, open, route)
+    if not arms.is_empty() and open.without(area).waters(watered, den.entrance) {
+      reach = Reach { route, area: area.intersection(open), tends, arms }
+      prove reach.stands_for(route, layout)
+      reaches.push(reach)
     }
   }
 
@@ -141,7 +145,7 @@ fn Search.new(layout: Layout, spot: Spot, avoided: [Square], watered: Area) -> S
   prove every route: Route {
     if is_worth_laying(route, layout, avoided, watered) { possible.has(route) }
   } by {
-    worthwhile_route_is_possible(route, layout, avoided, watered, spot, open, limits)
+    worthwhile_route_is_possible(route, layout, avoided, watered, spot, room)
   }
 
   prove every wanted: Layout {
@@ -151,6 +155,23 @@ fn Search.new(layout: Layout, spot: Spot, avoided: [Square], watered: Area) -> S
   }
 
   Search { reaches, eggs: den.eggs, watered, entrance: den.entrance }
+}
+
+// The arms that could be laid along the route with nothing taken back.
+fn arms_that_can_take(layout: Layout, spot: Spot, open: Area, route: [Square]) -> List<Size> {
+  proved require layout.spot == spot
+  proved require every square: Square { open.has(square) == water.is_open(layout, square) }
+  claim every arm in result { starts_with_arm(layout, arm, route) }
+  claim every arm in 0..layout.routes.size {
+    if can_take(layout, arm, route) { result.has(arm) }
+  }
+
+  List.filled_by(layout.routes.size, arm => Size(arm)).filter(arm => {
+    laid = layout.routes[arm]
+    route.starts_with(laid)
+      and route.all(square => open.has(square) or laid.has(square))
+      and fits(layout.den.arms[arm], spot, route)
+  })
 }
 
 // `choices` are the reaches that still lie in open water and tend a neglected cluster.

@@ -44,3 +44,16 @@ test "it finds a solution exactly when trying everything does" {
   // Both answers have to be common, or this would show little.
   expect 60 <= solvable <= 240
 }
+
+test "it makes a laid arm longer, within what is left of its length and its bends" {
+  picture = """
+    ......
+    ....o.
+    S.....
+    """
+  expect finish(layout_of(den_of(picture, [(3, 0)]), "a1", ["c1"]))?.routes == [squares("c1 d1 e1")]
+  expect finish(layout_of(den_of(picture, [(2, 0)]), "a1", ["c1"])) is none
+  expect finish(layout_of(den_of(picture, [(3, 2)]), "a1", ["c1 c2"]))?.routes
+    == [squares("c1 c2 d2")]
+  expect finish(layout_of(den_of(picture, [(3, 1)]), "a1", ["c1 c2"])) is none
+}

@@ -33,8 +33,22 @@ spec fn without_idle_tip(route: [Square], start: Layout) -> [Square] {
   without_idle_tip(route[..route.size - 1], start)
 }
 
+spec fn starts_with_arm(start: Layout, arm: Int, route: [Square]) -> Bool {
+  0 <= arm < start.routes.size and start.routes[arm].is_prefix_of(route)
+}
+
+// Whether the arm could follow the route by going on from its tip through open water.
+spec fn can_take(start: Layout, arm: Int, route: [Square]) -> Bool {
+  starts_with_arm(start, arm, route)
+    and start.spot is some(spot)
+    and can_follow(start.den.arms[arm], spot, route)
+    and every square in route {
+      water.is_open(start, square) or start.routes[arm].has(square)
+    }
+}
+
 spec fn begins_an_arm(route: [Square], wanted: Layout, start: Layout) -> Bool {
-  any arm, whole in wanted.routes { route.is_prefix_of(whole) and start.is_curled(arm) }
+  any arm, whole in wanted.routes { route.is_prefix_of(whole) and can_take(start, arm, route) }
 }
 
 spec fn is_worth_laying(route: [Square], start: Layout, avoided: [Square], watered: Area) -> Bool {
@@ -49,10 +63,11 @@ spec fn Reach.stands_for(self, route: [Square], start: Layout) -> Bool {
     and (every egg: Square {
       if newly_tends(route, egg, start) { @tends.has(egg) }
     })
-    and every arm, limits in start.den.arms {
-      if start.is_curled(arm) and start.spot is some(spot) and can_follow(limits, spot, route) {
-        @arms.has(arm)
-      }
+    and (every square: Square {
+      if @area.has(square) { water.is_open(start, square) }
+    })
+    and every arm in 0..start.routes.size {
+      if can_take(start, arm, route) { @arms.has(arm) }
     }
 }
 
@@ -74,34 +89,33 @@ proof fn worthwhile_route_is_possible(
   avoided: [Square],
   watered: Area,
   spot: Spot,
-  open: Area,
-  limits: [Arm],
+  room: Area,
 ) {
   require is_worth_laying(route, start, avoided, watered), start.spot == spot
-  require every square: Square { open.has(square) == water.is_open(start, square) }
-  require every arm, limit in start.den.arms {
-    if start.is_curled(arm) { limits.has(limit) }
+  require every square: Square {
+    room.has(square) == (water.is_open(start, square) or start.has_arm_on(square))
   }
 
-  claim is_possible(spot, open, limits, route)
-
-  prove every wanted: Layout {
-    every arm, whole in wanted.routes {
-      if is_wanted(wanted, start, avoided, watered)
-          and route.is_prefix_of(whole)
-          and start.is_curled(arm) {
-        is_possible(spot, open, limits, route)
-      }
-    }
-  } by {
-    can_stop_short(start.den.arms[arm], spot, route, whole)
-    new_arm_lies_in_open_water(wanted, start, arm)
-  }
+  claim is_possible(spot, room, start.den.arms, route)
 }
 
-proof fn new_arm_lies_in_open_water(later: Layout, start: Layout, arm: Int) {
-  require later.builds_on(start), start.is_curled(arm)
-  claim every square in later.routes[arm] { water.is_open(start, square) }
+proof fn can_take_later_route(later: Layout, start: Layout, arm: Int) {
+  require later.builds_on(start), 0 <= arm < later.routes.size, not later.routes[arm].is_empty()
+  claim can_take(start, arm, later.routes[arm])
+}
+
+// What is laid already tends nothing new, so cutting off an idle tip never cuts into it.
+proof fn can_leave_off_idle_tip(start: Layout, arm: Int, route: [Square]) {
+  spec short = without_idle_tip(route, start)
+
+  require can_take(start, arm, route), has_work(route, start)
+
+  claim can_take(start, arm, short)
+
+  prove has_work(short, start)
+  prove not has_work(start.routes[arm], start)
+  prove not short.is_prefix_of(start.routes[arm])
+  if start.spot is some(spot) { can_stop_short(start.den.arms[arm], spot, short, route) }
 }
 
 proof fn idle_tips_are_not_missed(
@@ -120,10 +134,13 @@ proof fn idle_tips_are_not_missed(
 
   claim has_reaches_for(reaches, wanted, start)
 
-  prove every route in wanted.routes {
+  prove every arm, route in wanted.routes {
     if has_work(route, start) {
       is_worth_laying(without_idle_tip(route, start), start, avoided, watered)
     }
+  } by {
+    can_take_later_route(wanted, start, arm)
+    can_leave_off_idle_tip(start, arm, route)
   }
 
   prove every route in wanted.routes {
@@ -144,12 +161,10 @@ proof fn stands_for_whole_route(reach: Reach, route: [Square], start: Layout) {
 
   claim reach.stands_for(route, start)
 
-  if start.spot is some(spot) {
-    prove every limits in start.den.arms {
-      if can_follow(limits, spot, route) { can_follow(limits, spot, short) }
-    } by {
-      can_stop_short(limits, spot, short, route)
-    }
+  prove every arm in 0..start.routes.size {
+    if can_take(start, arm, route) { can_take(start, arm, short) }
+  } by {
+    can_leave_off_idle_tip(start, arm, route)
   }
 }
 
@@ -185,9 +200,9 @@ proof fn starts_on_course(
   claim search.leads_to(goal, plan, choices)
 
   prove every arm, route in wanted.routes {
-    if has_work(route, start) {
-      start.spot is some(spot) and can_follow(start.den.arms[arm], spot, route)
-    }
+    if has_work(route, start) { can_take(start, arm, route) }
+  } by {
+    can_take_later_route(wanted, start, arm)
   }
 
   prove search.suits_arms(goal.reach_by_arm)
@@ -198,7 +213,5 @@ proof fn starts_on_course(
         goal.reach_by_arm[arm] is some(id) and search.is_left_to_tend(choices[id], egg, goal, plan)
       }
     }
-  } by {
-    new_arm_lies_in_open_water(wanted, start, arm)
   }
 }

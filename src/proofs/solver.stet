@@ -2,7 +2,7 @@
 part of solver
 
 spec fn Reach.is_allowed(self, start: Layout, avoided: [Square]) -> Bool {
-  (every arm in @arms { start.is_curled(arm) }) and not runs_through(@route, avoided)
+  (every arm in @arms { starts_with_arm(start, arm, @route) }) and not runs_through(@route, avoided)
 }
 
 // Whether each arm that has a reach is one that the reach fits.
