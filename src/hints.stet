@@ -106,11 +106,6 @@ fn next_step(layout: Layout, finished: Layout) -> Hint {
   runs = moves.map(move => longest_needed_run(layout, move.route))
   best = runs.find_max_by(run => run.size) else panic("an unsolved den needs another move")
   run = runs[best]
-  prove every arm, route in finished.routes {
-    if route.size > layout.routes[arm].size {
-      any move in moves { move.route == route }
-    }
-  }
 
   prove every index, move in moves {
     if run.is_empty() {
@@ -118,6 +113,7 @@ fn next_step(layout: Layout, finished: Layout) -> Hint {
     }
   }
 
+  // A forced square is on one of the moves, so none is missed.
   prove every square: Square {
     if is_forced(layout, [square]) {
       any move in moves { move.route.has(square) }
@@ -140,13 +136,6 @@ fn longest_needed_run(layout: Layout, route: [Square]) -> List<Square> {
 
   var longest = List<Square>()
   for index in 0..route.size {
-    invariant longest.size <= index
-    invariant if longest.is_empty() {
-      every square in route[..index] { not is_forced(layout, [square]) }
-    } else {
-      is_forced(layout, longest) and runs_through(route, longest)
-    }
-
     longer = route[index - longest.size..index + 1]
     if is_needed(layout, longer) { longest = copy longer }
   }

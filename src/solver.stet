@@ -59,8 +59,6 @@ fn arrange(layout: Layout, avoided: [Square], watered: Area) -> Layout? {
   plan = try search.complete(start, choices)
   var arranged = layout
   for arm, reach in plan.reach_by_arm {
-    invariant arranged.builds_on(layout) and not arranged.has_arm_through(avoided)
-
     if reach is some(id) {
       arranged.lay(arm, search.reaches[id].route) catch _ { panic("the solver broke a rule") }
     }

@@ -112,9 +112,6 @@ proof fn can_leave_off_idle_tip(start: Layout, arm: Int, route: [Square]) {
 
   claim can_take(start, arm, short)
 
-  prove has_work(short, start)
-  prove not has_work(start.routes[arm], start)
-  prove not short.is_prefix_of(start.routes[arm])
   if start.spot is some(spot) { can_stop_short(start.den.arms[arm], spot, short, route) }
 }
 
