@@ -4,6 +4,8 @@
 - **How large is her spot?** It is two squares by two here, since that leaves exactly eight squares at her sides, one for each arm.
 - **May the player change the spot?** Yes, but that curls up every arm, so an arrangement always has one spot.
 - **Does each cluster need an arm of its own, as the title might suggest?** No. Any part of an arm tends every cluster that it touches. An arm may be laid short, or stay curled up.
+- **Should every den need all of its arms?** A few don't, such as small 937, medium 54 and large 19. Ruling them out would change dens that players may have shared.
+- **Should `new` ask first, or be undoable?** It drops a den in progress at once. `new` with the old size and number brings back the den, but not the moves.
 
 ## Rules that must always hold
 1. My arms never cross or share a square, and never lie on rock, eggs or the mother.
@@ -28,4 +30,4 @@
 - To a hint, finishing from here means laying arms or making them longer, with nothing taken back. It names at most three squares of a passage. A second hint, with no move between, gives the move, as the arm's whole route.
 - `solution` shows an arrangement, and leaves the player's own as it is.
 - `new` keeps the size and takes the next number unless it's told otherwise, and can't be undone. Nothing is saved.
-- The program exits with 0 after `quit` or the end of its input, 1 if the input can't be read, and 2 for a wrong option.
+- The program exits with 0 after `quit` or the end of its input, 1 if the input can't be read, 2 for a wrong option, and 101 if the output can't be written.

@@ -53,6 +53,6 @@ The proofs begin once a line has been read as a command, and end before the repl
 
 **Only tested**
 - That those checks pass, and that building a den or finding a hint finishes. Hints are compared with trying every arrangement in tiny dens, and followed to a win in real ones of each size.
-- That the spot and the water matter in the dens that are picked.
+- That the spot and the water matter in the dens that are picked. Ten small and ten medium ones are tried.
 - That a size and a number always give the same den. 101 small, 31 medium and 13 large ones are pinned.
 - Reading what you type as a command, the words of hints and refusals, the picture and its lists, and the exit codes.
