@@ -1,11 +1,7 @@
 # Notes
 
 ## Open questions about the spec
-- **How large is her spot?** It is two squares by two here, since that leaves exactly eight squares at her sides, one for each arm.
-- **May the player change the spot?** Yes, but that curls up every arm, so an arrangement always has one spot.
-- **Does each cluster need an arm of its own, as the title might suggest?** No. Any part of an arm tends every cluster that it touches. An arm may be laid short, or stay curled up.
-- **Should every den need all of its arms?** A few don't, such as small 937, medium 54 and large 19. Ruling them out would change dens that players may have shared.
-- **Should `new` ask first, or be undoable?** It drops a den in progress at once. `new` with the old size and number brings back the den, but not the moves.
+None.
 
 ## Rules that must always hold
 1. My arms never cross or share a square, and never lie on rock, eggs or the mother.
@@ -16,18 +12,30 @@
 6. A hint never lies: if it says that an arm must use a passage, every way to finish has one arm on all of it. If it calls my spot or my position lost, it is, and what it suggests leads to a win.
 7. A move does just what I typed, and `undo` takes back just the last one.
 8. A size and a number always give the same den, in later builds too.
+9. I can trust what is shown: `reach` names and marks exactly what my arms can reach, "none" means that I can't win without taking something back, and `spots` never leaves out a spot that can win.
+10. An arm that I grow or trim keeps every rule for arms, and no other arm moves.
+11. Asking `reach` or `spots` changes nothing: not my position, what `undo` takes back, or which hint comes next.
 
 ## Other rules
+- Her spot is two squares by two. She may be moved, which curls up every arm.
+- Any part of an arm tends every cluster that it touches. An arm may be laid short or stay curled up, and a few dens can be won with an arm to spare.
 - Squares touch only along a side. Neither arms nor water go diagonally.
 - Rock, eggs, arms and the mother all stop water. Her body tends no eggs.
 - A move that smothers eggs is allowed, even one that covers the entrance.
 - An arm's length doesn't count her body. A turn on the square at her side counts as a bend.
 - Squares of her body that are named before an arm has left it are skipped, and so is a square that is named twice running.
 - Laying an arm that is already laid replaces its whole route.
+- `grow` does what `arm` would if given the arm's present squares and then those named, with the same replies and refusals.
+- `trim` refuses a square that isn't the arm's. With no square, it curls up an arm of one square and leaves a curled arm as it is.
+- `grow` and `trim` are each one move, for `undo` and for hints.
+- `grow`, `trim` and `reach` refuse a malformed line first, then any line before she is seated, and then an arm that the den lacks, whatever squares are named. Arm 0 is malformed, as it is for `lift`, and so is any word after `spots`.
 - A move that changes nothing leaves nothing to undo.
 - A cluster that has neither an arm nor water is in both lists, and is drawn as smothered.
 - Any safe arrangement wins, not just the one that the den was built around. Play may go on after a win.
 - To a hint, finishing from here means laying arms or making them longer, with nothing taken back. It names at most three squares of a passage. A second hint, with no move between, gives the move, as the arm's whole route.
+- An arm can reach a cluster if some legal `grow` of that arm alone would touch it. `reach` puts the arm in parentheses if each such `grow` would smother some cluster, even that one, that has fresh water now.
+- `reach 2` marks each square that a legal `grow` would newly cover, even the entrance, whatever that does to the water. It never adds the line that announces a win.
+- `spots` lists, by column and then by row, each spot from which some curled arm can reach each cluster. A star stays when the `sit` is undone, and `new` clears the stars, even for the same den.
 - `solution` shows an arrangement, and leaves the player's own as it is.
-- `new` keeps the size and takes the next number unless it's told otherwise, and can't be undone. Nothing is saved.
+- `new` keeps the size and takes the next number unless it's told otherwise. It acts at once and can't be undone. Nothing is saved.
 - The program exits with 0 after `quit` or the end of its input, 1 if the input can't be read, 2 for a wrong option, and 101 if the output can't be written.
