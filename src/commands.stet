@@ -6,6 +6,7 @@ import ./grid { Square }
 pub type Command =
   | sit(Square)
   | lay(arm: Size, waypoints: List<Square>)
+  | grow(arm: Size, waypoints: List<Square>)
   | lift(arm: Size)
   | undo
   | look
@@ -19,6 +20,7 @@ pub table Mistake | message: Str {
   unknown         | "I don't know that command. Type help to see them all."
   bad_sit         | "Name the top left square of her spot, as in: sit e4"
   bad_arm         | "Give the arm's number, each square where it bends, and its tip, as in: arm 2 h4 h6"
+  bad_grow        | "Give the arm's number, each new bend, and its new tip, as in: grow 2 h6 j6"
   bad_lift        | "Give the number of one arm, as in: lift 2"
   bad_new         | "You may give small, medium or large, and a number up to 4294967295, as in: new large 7"
 }
@@ -31,6 +33,7 @@ pub fn parse(line: Str) -> Command? {
   match verb {
     "sit" => :sit(parse_sit(rest) else fail Mistake.bad_sit)
     "arm" => parse_lay(rest) else fail Mistake.bad_arm
+    "grow" => parse_grow(rest) else fail Mistake.bad_grow
     "lift" => :lift(parse_lift(rest) else fail Mistake.bad_lift)
     "new" => parse_new(rest) else fail Mistake.bad_new
     _ if verb[0].is_digit() => parse_lay(words) else fail Mistake.bad_arm
@@ -55,10 +58,20 @@ fn parse_sit(words: [Text]) -> Square? {
 }
 
 fn parse_lay(words: [Text]) -> Command? {
+  (arm, waypoints) = try parse_arm_and_waypoints(words)
+  :lay(arm, waypoints)
+}
+
+fn parse_grow(words: [Text]) -> Command? {
+  (arm, waypoints) = try parse_arm_and_waypoints(words)
+  :grow(arm, waypoints)
+}
+
+fn parse_arm_and_waypoints(words: [Text]) -> (Size, List<Square>)? {
   if words.size < 2 { return none }
   var waypoints = List<Square>()
   for name in words[1..] { waypoints.push(try Square.parse(name)) }
-  :lay(try parse_arm(words[0]), waypoints)
+  (try parse_arm(words[0]), waypoints)
 }
 
 fn parse_lift(words: [Text]) -> Size? {

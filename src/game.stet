@@ -49,14 +49,20 @@ pub fn Game.respond(edit self, line: Str) -> Reply {
 spec fn is_allowed(layout: Layout, command: Command) -> Bool {
   match command {
     :sit(corner) => any spot: Spot { spot.corner == corner and layout.den.has_room(spot) }
-    :lay(arm, waypoints) => layout.spot is some(spot)
-      and arm < layout.den.arms.size
-      and are_in_line(spot, waypoints)
-      and is_legal(layout.den.value, spot, layout.den.arms[arm], meant_route(spot, waypoints))
-      and is_clear(layout.routes, arm, meant_route(spot, waypoints))
+    :lay(arm, waypoints) => can_trace(layout, arm, waypoints)
+    :grow(arm, waypoints) =>
+      layout.routes.get(arm) is some(laid) and can_trace(layout, arm, laid + waypoints)
     :lift(arm) => arm < layout.den.arms.size
     :undo | :look | :hint | :solution | :new(_, _) | :help | :quit => true
   }
+}
+
+spec fn can_trace(layout: Layout, arm: Size, waypoints: [Square]) -> Bool {
+  layout.spot is some(spot)
+    and arm < layout.den.arms.size
+    and are_in_line(spot, waypoints)
+    and is_legal(layout.den.value, spot, layout.den.arms[arm], meant_route(spot, waypoints))
+    and is_clear(layout.routes, arm, meant_route(spot, waypoints))
 }
 
 // What each command does to the game as it `was`.
@@ -67,6 +73,9 @@ spec fn Game.has_obeyed(self, was: Game, command: Command) -> Bool {
       and every route in @layout.routes { route.is_empty() }
     :lay(arm, waypoints) =>
       was.layout.spot is some(spot) and @has_moved_one_arm(was, arm, meant_route(spot, waypoints))
+    :grow(arm, waypoints) => was.layout.spot is some(spot)
+      and was.layout.routes.get(arm) is some(laid)
+      and @has_moved_one_arm(was, arm, meant_route(spot, laid + waypoints))
     :lift(arm) => @has_moved_one_arm(was, arm, [])
     :undo if was.earlier.is_empty() => identical(self, was)
     :undo => identical(@earlier + [@layout], was.earlier)
@@ -106,6 +115,7 @@ fn Game.obey(edit self, command: Command) -> Reply {
   :say(match command {
     :sit(corner) => @play(seated(@layout, corner))
     :lay(arm, waypoints) => @play(traced(@layout, arm, waypoints))
+    :grow(arm, waypoints) => @play(grown(@layout, arm, waypoints))
     :lift(arm) => @play(lifted(@layout, arm))
     :undo => @undo()
     :look => @look()
@@ -134,9 +144,20 @@ fn traced(take layout: Layout, arm: Size, waypoints: [Square]) -> Layout {
   layout
 }
 
+fn grown(take layout: Layout, arm: Size, waypoints: [Square]) -> Layout {
+  check_arm(layout, arm)
+  whole = layout.routes[arm] + waypoints
+  traced(layout, arm, whole)
+}
+
 fn lifted(take layout: Layout, arm: Size) -> Layout {
   layout.lift(arm)
   layout
+}
+
+fn check_arm(layout: Layout, arm: Size) {
+  if layout.spot is none { fail Refusal.not_seated }
+  if arm >= layout.routes.size { fail Refusal.no_such_arm }
 }
 
 fn Game.play(edit self, take next: Layout) -> Text {

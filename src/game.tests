@@ -65,7 +65,13 @@ test "new keeps the size and counts on, unless it's told otherwise" {
   expect game == Game.new(Puzzle.new(:medium, 40))
 }
 
-type Typed = sit(Square) | arm(u8, List<Square>) | lift(u8) | undo | noise(Text)
+type Typed =
+  | sit(Square)
+  | arm(u8, List<Square>)
+  | grow(u8, List<Square>)
+  | lift(u8)
+  | undo
+  | noise(Text)
 
 test "nothing that is typed crashes the game" (lines: List<Typed>) {
   var game = Game.new(Puzzle.new(:small, 1))
@@ -74,6 +80,7 @@ test "nothing that is typed crashes the game" (lines: List<Typed>) {
     _ = game.respond(match line {
       :sit(square) => "sit {square}"
       :arm(arm, waypoints) => "arm {arm} {view.names(waypoints)}"
+      :grow(arm, waypoints) => "grow {arm} {view.names(waypoints)}"
       :lift(arm) => "lift {arm}"
       :undo => "undo"
       :noise(text) => text
@@ -191,4 +198,74 @@ test "an arm that is laid to the end of the stars is taken on from there, and no
   for move in ["arm 2 i6 j6", "arm 3 h6 g6", "arm 1 e4"] { _ = game.enter(move) }
   expect game.enter("hint").contains("an arm must use the passage at c3 c2 ")
   expect game.enter("hint").ends_with("Try: arm 4 c3 c2")
+}
+
+fn small_3_after(lines: [Str]) -> Game {
+  var game = Game.new(Puzzle.new(:small, 3))
+  for line in lines { _ = game.enter(line) }
+  game
+}
+
+// Each line has to have the same reply and the same effect as the one that is paired with it.
+fn Game.expect_same(edit self, pairs: [(Str, Str)]) {
+  for (line, equivalent) in pairs {
+    var other = copy self
+    expect @enter(line) == other.enter(equivalent)
+    expect self == other
+  }
+}
+
+fn Game.expect_no_change(edit self, line: Str, reply: Str) {
+  before = copy self
+  expect @enter(line) == reply
+  expect self == before
+}
+
+test "a den can be won a piece at a time" {
+  var game = small_3_after(["sit h3"])
+  game.expect_same([
+    ("grow 4 e3", "arm 4 e3"),
+    ("grow 4 c3", "arm 4 c3"),
+    ("grow 4 c2", "arm 4 c3 c2"),
+    ("grow 4 c2", "arm 4 c3 c2"),
+  ])
+
+  expect game.enter("undo").contains("Length   0/3   0/3   0/3   5/6\n")
+  game.expect_same([
+    ("grow 4 c2", "arm 4 c3 c2"),
+    ("grow 1 e4", "arm 1 e4"),
+    ("grow 3 h6", "arm 3 h6"),
+    ("grow 3 g6", "arm 3 h6 g6"),
+    ("grow 2 i6 j6", "arm 2 i6 j6"),
+  ])
+
+  expect game.status().ends_with(wording.victory)
+}
+
+test "grow is refused by the rules for the whole arm" {
+  var game = small_3_after([])
+  game.expect_no_change(each("grow 4 e3", "grow 5 e3"), "Pick her spot first, with sit.")
+  game = small_3_after(["sit h3", "arm 4 e3 e2"])
+  game.expect_no_change("grow 4 d2", "That takes 2 bends, and this arm's limit is 1.")
+  game.expect_no_change("grow 4 e3", "The arm would cross itself on e3.")
+  game.expect_no_change(
+    "grow 4 c3",
+    "c3 isn't straight on from e2. Name each square where the arm bends.",
+  )
+
+  for line in ["arm 1 f4", "arm 2 h6", "arm 3 i7"] { _ = game.enter(line) }
+  game.expect_no_change("grow 2 f6", "There are eggs on f6. Lay the arm beside them.")
+  game.expect_no_change("grow 3 h7", "That takes 4 squares, and this arm's length is 3.")
+  game.expect_no_change("grow 2 i6", "Arm 3 already lies on i6.")
+  game.expect_no_change("grow 5 e3", "In this den she uses arms 1 to 4.")
+  game.expect_no_change("grow 5 a1", "In this den she uses arms 1 to 4.")
+}
+
+test "grow to any square does what arm does with the present squares first" {
+  present = each("", "g3", "g3 f3 e3", "g3 f3 e3 e2")
+  start = small_3_after(["sit h3", "arm 1 e4", "arm 4 {present}", "hint"])
+  for square in start.layout.den.squares() {
+    var game = copy start
+    game.expect_same([("grow 4 {square}", "arm 4 {present} {square}")])
+  }
 }

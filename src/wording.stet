@@ -26,6 +26,7 @@ pub const help = """
     sit e4        seat her with her top left on e4, and curl up every arm
     arm 2 h4 h6   lay arm 2 straight out to h4, then bend it to end on h6
     2 h4 h6       the same, for short
+    grow 2 h8 j8  go on from arm 2's tip to h8, then bend it to end on j8
     lift 2        curl up arm 2
     undo          take back a move
     look          draw the den again
