@@ -7,6 +7,7 @@ pub type Command =
   | sit(Square)
   | lay(arm: Size, waypoints: List<Square>)
   | grow(arm: Size, waypoints: List<Square>)
+  | trim(arm: Size, tip: Square?)
   | lift(arm: Size)
   | undo
   | look
@@ -21,6 +22,7 @@ pub table Mistake | message: Str {
   bad_sit         | "Name the top left square of her spot, as in: sit e4"
   bad_arm         | "Give the arm's number, each square where it bends, and its tip, as in: arm 2 h4 h6"
   bad_grow        | "Give the arm's number, each new bend, and its new tip, as in: grow 2 h6 j6"
+  bad_trim        | "Give the arm's number, and its new tip if you like, as in: trim 2 h6"
   bad_lift        | "Give the number of one arm, as in: lift 2"
   bad_new         | "You may give small, medium or large, and a number up to 4294967295, as in: new large 7"
 }
@@ -34,6 +36,7 @@ pub fn parse(line: Str) -> Command? {
     "sit" => :sit(parse_sit(rest) else fail Mistake.bad_sit)
     "arm" => parse_lay(rest) else fail Mistake.bad_arm
     "grow" => parse_grow(rest) else fail Mistake.bad_grow
+    "trim" => parse_trim(rest) else fail Mistake.bad_trim
     "lift" => :lift(parse_lift(rest) else fail Mistake.bad_lift)
     "new" => parse_new(rest) else fail Mistake.bad_new
     _ if verb[0].is_digit() => parse_lay(words) else fail Mistake.bad_arm
@@ -72,6 +75,14 @@ fn parse_arm_and_waypoints(words: [Text]) -> (Size, List<Square>)? {
   var waypoints = List<Square>()
   for name in words[1..] { waypoints.push(try Square.parse(name)) }
   (try parse_arm(words[0]), waypoints)
+}
+
+fn parse_trim(words: [Text]) -> Command? {
+  match words {
+    [number] => :trim(try parse_arm(number), none)
+    [number, name] => :trim(try parse_arm(number), try Square.parse(name))
+    else => none
+  }
 }
 
 fn parse_lift(words: [Text]) -> Size? {

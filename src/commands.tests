@@ -5,6 +5,8 @@ test "each command" {
   expect parse("sit e4") == :sit(at("e4"))
   expect parse("arm 2 h4 h6") == :lay(1, squares("h4 h6"))
   expect parse("grow 2 h6 j6") == :grow(1, squares("h6 j6"))
+  expect parse("trim 2 h6") == :trim(1, at("h6"))
+  expect parse("trim 2") == :trim(1, none)
   expect parse("lift 1") == :lift(0)
   expect parse("new") == :new(none, none)
   expect parse(each("new large 7", "new 7 large")) == :new(:large, 7)
@@ -21,6 +23,7 @@ test "a mistake names the command that it's in" {
   expect parse(each("sit", "sit z9", "sit a1 a2")) fails :bad_sit
   expect parse(each("arm", "arm 1", "1", "arm 0 a1", "arm -1 a1", "1 a1 x")) fails :bad_arm
   expect parse(each("grow", "grow 1", "grow a1", "grow 0 a1", "grow 1 a1 x")) fails :bad_grow
+  expect parse(each("trim", "trim a1", "trim 0", "trim 1 x", "trim 1 a1 a2")) fails :bad_trim
   expect parse(each("lift", "lift 0", "lift 1 2", "lift 99999999999999999999")) fails :bad_lift
   expect parse(each("new huge", "new 1 2", "new small large", "new 4294967296")) fails :bad_new
   expect parse(each("swim", "undo 2", "é")) fails :unknown
@@ -35,6 +38,7 @@ test "a move is read as the arm and the squares that were typed" (
   number = Int(arm) + 1
   expect parse("sit {first}") == :sit(first)
   expect parse("grow {number} {view.names(waypoints)}") == :grow(arm, waypoints)
+  expect parse("trim {number} {first}") == :trim(arm, first)
   expect parse("lift {number}") == :lift(arm)
   expect parse("{each("arm ", "")}{number} {view.names(waypoints)}") == :lay(arm, waypoints)
 }

@@ -52,6 +52,9 @@ spec fn is_allowed(layout: Layout, command: Command) -> Bool {
     :lay(arm, waypoints) => can_trace(layout, arm, waypoints)
     :grow(arm, waypoints) =>
       layout.routes.get(arm) is some(laid) and can_trace(layout, arm, laid + waypoints)
+    :trim(arm, tip) => layout.spot is not none
+      and layout.routes.get(arm) is some(laid)
+      and if tip is some(square) { laid.has(square) }
     :lift(arm) => arm < layout.den.arms.size
     :undo | :look | :hint | :solution | :new(_, _) | :help | :quit => true
   }
@@ -76,6 +79,10 @@ spec fn Game.has_obeyed(self, was: Game, command: Command) -> Bool {
     :grow(arm, waypoints) => was.layout.spot is some(spot)
       and was.layout.routes.get(arm) is some(laid)
       and @has_moved_one_arm(was, arm, meant_route(spot, laid + waypoints))
+    :trim(arm, tip) => was.layout.routes.get(arm) is some(laid)
+      and @layout.routes.get(arm) is some(kept)
+      and @has_moved_one_arm(was, arm, kept)
+      and is_cut_back(kept, laid, tip)
     :lift(arm) => @has_moved_one_arm(was, arm, [])
     :undo if was.earlier.is_empty() => identical(self, was)
     :undo => identical(@earlier + [@layout], was.earlier)
@@ -99,6 +106,11 @@ spec fn Game.has_moved_one_arm(self, was: Game, arm: Size, route: [Square]) -> B
     and every other, laid in was.layout.routes { other == arm or @layout.routes.get(other) == laid }
 }
 
+spec fn is_cut_back(kept: [Square], laid: [Square], tip: Square?) -> Bool {
+  kept.is_prefix_of(laid)
+    and if tip is none { kept.size == max(laid.size - 1, 0) } else { kept.last() == tip }
+}
+
 // A move is kept for undo, unless it changed nothing.
 spec fn Game.is_a_move_on(self, was: Game) -> Bool {
   if @layout == was.layout { return identical(self, was) }
@@ -116,6 +128,7 @@ fn Game.obey(edit self, command: Command) -> Reply {
     :sit(corner) => @play(seated(@layout, corner))
     :lay(arm, waypoints) => @play(traced(@layout, arm, waypoints))
     :grow(arm, waypoints) => @play(grown(@layout, arm, waypoints))
+    :trim(arm, tip) => @play(trimmed(@layout, arm, tip))
     :lift(arm) => @play(lifted(@layout, arm))
     :undo => @undo()
     :look => @look()
@@ -148,6 +161,18 @@ fn grown(take layout: Layout, arm: Size, waypoints: [Square]) -> Layout {
   check_arm(layout, arm)
   whole = layout.routes[arm] + waypoints
   traced(layout, arm, whole)
+}
+
+fn trimmed(take layout: Layout, arm: Size, tip: Square?) -> Layout {
+  check_arm(layout, arm)
+  laid = layout.routes[arm]
+  size = match tip {
+    some(square) => (laid.find(square) else fail Refusal.not_on_arm(square, arm)) + 1
+    none => max(laid.size - 1, 0)
+  }
+
+  if size == 0 { layout.lift(arm) } else { layout.lay(arm, laid[..size]) }
+  layout
 }
 
 fn lifted(take layout: Layout, arm: Size) -> Layout {

@@ -69,6 +69,7 @@ type Typed =
   | sit(Square)
   | arm(u8, List<Square>)
   | grow(u8, List<Square>)
+  | trim(u8, Square?)
   | lift(u8)
   | undo
   | noise(Text)
@@ -81,6 +82,8 @@ test "nothing that is typed crashes the game" (lines: List<Typed>) {
       :sit(square) => "sit {square}"
       :arm(arm, waypoints) => "arm {arm} {view.names(waypoints)}"
       :grow(arm, waypoints) => "grow {arm} {view.names(waypoints)}"
+      :trim(arm, some(tip)) => "trim {arm} {tip}"
+      :trim(arm, none) => "trim {arm}"
       :lift(arm) => "lift {arm}"
       :undo => "undo"
       :noise(text) => text
@@ -268,4 +271,35 @@ test "grow to any square does what arm does with the present squares first" {
     var game = copy start
     game.expect_same([("grow 4 {square}", "arm 4 {present} {square}")])
   }
+}
+
+test "an arm can be trimmed by a square or to a square, until it is curled up" {
+  var game = small_3_after(["sit h3", "arm 4 b3"])
+  game.expect_same([("trim 4", "arm 4 c3")])
+  game.expect_no_change("trim 4 c2", "Arm 4 doesn't lie on c2.")
+  game.expect_same([("trim 4 g3", "arm 4 g3")])
+  game.expect_no_change("trim 4 g3", game.status())
+  game.expect_same([("trim 4", "lift 4")])
+  game.expect_no_change("trim 4", game.status())
+  expect game.enter("undo").contains("Length   0/3   0/3   0/3   1/6\n")
+  expect game.enter("undo").contains("Length   0/3   0/3   0/3   5/6\n")
+}
+
+test "trim needs her seated, an arm of the den, and a square of that arm" {
+  var game = small_3_after([])
+  for line in ["trim 4", "trim 4 g3", "trim 5"] {
+    game.expect_no_change(line, "Pick her spot first, with sit.")
+  }
+
+  game = small_3_after(["sit h3", "arm 4 e3", "hint"])
+  game.expect_no_change("trim 5", "In this den she uses arms 1 to 4.")
+  game.expect_no_change("trim 5 g3", "In this den she uses arms 1 to 4.")
+  game.expect_no_change("trim 1 g3", "Arm 1 doesn't lie on g3.")
+  game.expect_no_change("trim 4 h3", "Arm 4 doesn't lie on h3.")
+}
+
+test "after a grow or a trim, the next hint is only a nudge again" {
+  var game = small_3_after(["sit h3", "arm 4 f3", "hint"])
+  _ = game.enter(each("grow 4 e3", "trim 4", "trim 4 g3"))
+  expect game.enter("hint").ends_with("Type hint again for the move.")
 }

@@ -68,6 +68,7 @@ pub type Refusal =
   | under_mother(Square)
   | crosses_itself(Square)
   | taken(square: Square, arm: Size)
+  | not_on_arm(square: Square, arm: Size)
   | too_long(needed: Int, limit: Int)
   | too_bent(needed: Int, limit: Int)
 

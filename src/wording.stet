@@ -27,6 +27,8 @@ pub const help = """
     arm 2 h4 h6   lay arm 2 straight out to h4, then bend it to end on h6
     2 h4 h6       the same, for short
     grow 2 h8 j8  go on from arm 2's tip to h8, then bend it to end on j8
+    trim 2 h6     cut arm 2 back to end on h6
+    trim 2        take one square off arm 2
     lift 2        curl up arm 2
     undo          take back a move
     look          draw the den again
@@ -50,6 +52,7 @@ pub fn refusal(den: Den, reason: Refusal) -> Text {
     :under_mother(square) => "She is sitting on {square}."
     :crosses_itself(square) => "The arm would cross itself on {square}."
     :taken(square, arm) => "Arm {arm + 1} already lies on {square}."
+    :not_on_arm(square, arm) => "Arm {arm + 1} doesn't lie on {square}."
     :too_long(needed, limit) => "That takes {needed} squares, and this arm's length is {limit}."
     :too_bent(needed, limit) =>
       "That takes {needed.with_noun("bend", "bends")}, and this arm's limit is {limit}."
