@@ -3,8 +3,9 @@ import ./commands { Command, Mistake }
 import ./eggs
 import ./grid { Spot, Square }
 import ./hints
-import ./layout { Layout, Refusal, is_clear, is_legal }
+import ./layout { Layout, Refusal }
 import ./puzzle { Puzzle }
+import ./reach
 import ./routes { NotInLine, are_in_line, meant_route, route_through }
 import ./view
 import ./wording
@@ -56,16 +57,15 @@ spec fn is_allowed(layout: Layout, command: Command) -> Bool {
       and layout.routes.get(arm) is some(laid)
       and if tip is some(square) { laid.has(square) }
     :lift(arm) => arm < layout.den.arms.size
+    :reach(arm) => layout.spot is not none and arm < layout.den.arms.size
     :undo | :look | :hint | :solution | :new(_, _) | :help | :quit => true
   }
 }
 
 spec fn can_trace(layout: Layout, arm: Size, waypoints: [Square]) -> Bool {
   layout.spot is some(spot)
-    and arm < layout.den.arms.size
     and are_in_line(spot, waypoints)
-    and is_legal(layout.den.value, spot, layout.den.arms[arm], meant_route(spot, waypoints))
-    and is_clear(layout.routes, arm, meant_route(spot, waypoints))
+    and layout.can_lay(arm, meant_route(spot, waypoints))
 }
 
 // What each command does to the game as it `was`.
@@ -94,7 +94,7 @@ spec fn Game.has_obeyed(self, was: Game, command: Command) -> Bool {
       and @layout.spot is none
       and @earlier.is_empty()
       and not @was_hinted
-    :look | :solution | :help | :quit => identical(self, was)
+    :look | :reach(_) | :solution | :help | :quit => identical(self, was)
   }
 }
 
@@ -132,6 +132,7 @@ fn Game.obey(edit self, command: Command) -> Reply {
     :lift(arm) => @play(lifted(@layout, arm))
     :undo => @undo()
     :look => @look()
+    :reach(arm) => @reach_of(arm)
     :hint => @hint()
     :solution =>
       "{view.describe(@puzzle.solution)}\nThat is one way. Type look to see your own again."
@@ -208,6 +209,11 @@ fn Game.hint(edit self) -> Text {
   advice = if @was_hinted { wording.answer(@layout, hint) } else { wording.nudge(@layout, hint) }
   @was_hinted = true
   if hint is :passage(squares, _) { "{view.describe(@layout, squares)}\n{advice}" } else { advice }
+}
+
+fn Game.reach_of(self, arm: Size) -> Text {
+  check_arm(@layout, arm)
+  view.describe(@layout, reach.squares_for(@layout, arm), :in_reach)
 }
 
 fn Game.look(self) -> Text {

@@ -71,6 +71,7 @@ type Typed =
   | grow(u8, List<Square>)
   | trim(u8, Square?)
   | lift(u8)
+  | reach(u8)
   | undo
   | noise(Text)
 
@@ -85,6 +86,7 @@ test "nothing that is typed crashes the game" (lines: List<Typed>) {
       :trim(arm, some(tip)) => "trim {arm} {tip}"
       :trim(arm, none) => "trim {arm}"
       :lift(arm) => "lift {arm}"
+      :reach(arm) => "reach {arm}"
       :undo => "undo"
       :noise(text) => text
     })
@@ -302,4 +304,84 @@ test "after a grow or a trim, the next hint is only a nudge again" {
   var game = small_3_after(["sit h3", "arm 4 f3", "hint"])
   _ = game.enter(each("grow 4 e3", "trim 4", "trim 4 g3"))
   expect game.enter("hint").ends_with("Type hint again for the move.")
+}
+
+test "reach marks where a curled arm could go, and where a laid one could go on to" {
+  var game = small_3_after(["sit h3"])
+  game.expect_no_change(
+    "reach 3",
+    """
+          a  b  c  d  e  f  g  h  i  j  k
+       1 █████████████████████████████████ 1
+       2 ███(o) ~  ~  ~  +  + ███ + ██████ 2
+       3 ███ ~  ~  ~  +  +  + ╭────╮██████ 3
+       4 ███ ~ (o)(o) +  +  + ╰─••─╯██████ 4
+       5 ███ ~  ~  ~  ~ (o)███ +  +  + ███ 5
+       6 ██████ ~  ~  ~ (o) +  +  +  + ███ 6
+       7 ███ ~  ~  ~  ~  ~  ~  +  + (o)███ 7
+       8 ██████ ~ ███ ~ ███ ~ ████████████ 8
+       9 ██████████████████SEA████████████ 9
+      Arm        1     2     3     4
+      Length   0/3   0/3   0/3   0/6
+      Bends    0/0   0/1   0/1   0/1
+      Safe: 0 of 6
+      Neglected (no arm): b2 c4 d4 f5 f6 j7
+      """,
+  )
+  _ = game.enter("arm 4 e3")
+  game.expect_no_change(
+    "reach 4",
+    """
+          a  b  c  d  e  f  g  h  i  j  k
+       1 █████████████████████████████████ 1
+       2 ███(o) +  +  +  ~  ~ ███ . ██████ 2
+       3 ███ +  +  +  4━━━━━━━╭────╮██████ 3
+       4 ███ ~ (o)(o) +  ~  ~ ╰─••─╯██████ 4
+       5 ███ ~  ~  ~  + (o)███ ~  ~  ~ ███ 5
+       6 ██████ ~  ~  + (o) ~  ~  ~  ~ ███ 6
+       7 ███ ~  ~  ~  ~  ~  ~  ~  ~ (o)███ 7
+       8 ██████ ~ ███ ~ ███ ~ ████████████ 8
+       9 ██████████████████SEA████████████ 9
+      Arm        1     2     3     4
+      Length   0/3   0/3   0/3   3/6
+      Bends    0/0   0/1   0/1   0/1
+      Safe: 0 of 6
+      Neglected (no arm): b2 c4 d4 f5 f6 j7
+      """,
+  )
+  game.expect_no_change("reach 5", "In this den she uses arms 1 to 4.")
+  full_length = game.enter("arm 1 e4")
+  game.expect_no_change("reach 1", full_length)
+}
+
+test "reach marks the entrance and stale water like any other square" {
+  var game = small_3_after([])
+  game.expect_no_change(each("reach 1", "reach 5"), "Pick her spot first, with sit.")
+  _ = game.enter("sit g6")
+  game.expect_no_change(
+    "reach 2",
+    """
+          a  b  c  d  e  f  g  h  i  j  k
+       1 █████████████████████████████████ 1
+       2 ███(x) .  .  .  .  . ███ . ██████ 2
+       3 ███ .  .  .  .  .  .  +  . ██████ 3
+       4 ███ . (x)(x) .  .  +  +  + ██████ 4
+       5 ███ .  .  .  . (x)███ +  +  + ███ 5
+       6 ██████ .  .  + (x)╭────╮ +  + ███ 6
+       7 ███ .  .  +  +  + ╰─••─╯ + (x)███ 7
+       8 ██████ . ███ + ███ + ████████████ 8
+       9 ██████████████████ + ████████████ 9
+      Arm        1     2     3     4
+      Length   0/3   0/3   0/3   0/6
+      Bends    0/0   0/1   0/1   0/1
+      Safe: 0 of 6
+      Neglected (no arm): b2 c4 d4 f5 f6 j7
+      Smothered (no fresh water): b2 c4 d4 f5 f6 j7
+      """,
+  )
+}
+
+test "reach doesn't announce a win" {
+  var game = small_3_after(["sit h3", "arm 4 c3 c2", "arm 1 e4", "arm 3 h6 g6", "arm 2 i6 j6"])
+  expect game.enter("reach 1").ends_with("Safe: 6 of 6")
 }

@@ -97,21 +97,40 @@ pub fn Layout.sit(edit self, spot: Spot) {
 // Lays the arm along the route, in place of wherever it lay.
 pub fn Layout.lay(edit self, arm: Size, route: [Square]) {
   require not route.is_empty()
-  claim succeeds
-    == (@spot is some(seat)
-      and arm < @den.arms.size
-      and is_legal(@den.value, seat, @den.arms[arm], route)
-      and is_clear(old @routes, arm, route))
+  claim succeeds == (old self).can_lay(arm, route)
   claim if succeeds { @routes[arm] == route }
   claim every other, laid in old @routes { other == arm or @routes[other] == laid }
   claim if fails { identical(self, old self) }
   claim identical(@den, old @den) and @spot == old @spot
 
+  @check_lay(arm, route)
+  @routes[arm] = copy route
+}
+
+pub spec fn Layout.can_lay(self, arm: Int, route: [Square]) -> Bool {
+  @spot is some(spot)
+    and 0 <= arm < @den.arms.size
+    and is_legal(@den.value, spot, @den.arms[arm], route)
+    and is_clear(@routes, arm, route)
+}
+
+// Whether `lay` would accept the route.
+pub fn Layout.allows(self, arm: Size, route: [Square]) -> Bool {
+  claim result == @can_lay(arm, route)
+
+  if route.is_empty() { return false }
+  @check_lay(arm, route) catch _ { return false }
+  true
+}
+
+fn Layout.check_lay(self, arm: Size, route: [Square]) {
+  require not route.is_empty()
+  claim succeeds == @can_lay(arm, route)
+
   spot = @spot else fail Refusal.not_seated
   limits = @den.arms.get(arm) else fail Refusal.no_such_arm
   check_route(@den.value, spot, limits, route)
   check_clear(@routes, arm, route)
-  @routes[arm] = copy route
 }
 
 // Curls the arm up.

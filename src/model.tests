@@ -15,7 +15,7 @@ pub fn every_solution(layout: Layout) -> List<Layout> {
   layouts.filter(finished => eggs.are_all_safe(finished))
 }
 
-fn every_extension(layout: Layout, arm: Size) -> List<Layout> {
+pub fn every_extension(layout: Layout, arm: Size) -> List<Layout> {
   route = layout.routes[arm]
   var found = List<Layout>()
   steps = if route.last() is some(tip) { tip.neighbors() } else { layout.den.squares() }

@@ -9,17 +9,21 @@ pub const legend = """
   (o) neglected eggs   (x) smothered eggs   (@) safe eggs
   """
 
-// The squares of the passage are drawn as stars.
-pub fn describe(layout: Layout, passage: [Square] = []) -> Text {
-  "{picture(layout, passage)}\n{arm_table(layout)}\n{egg_report(eggs.survey(layout))}"
+pub table Mark | tile: Str {
+  passage      | "***"
+  in_reach     | " + "
+}
+
+pub fn describe(layout: Layout, marked: [Square] = [], mark: Mark = :passage) -> Text {
+  "{picture(layout, marked, mark)}\n{arm_table(layout)}\n{egg_report(eggs.survey(layout))}"
 }
 
 pub fn names(squares: [Square]) -> Text { squares.map(square => "{square}").join(" ") }
 
-fn picture(layout: Layout, passage: [Square]) -> Text {
+fn picture(layout: Layout, marked: [Square], mark: Mark) -> Text {
   den = layout.den
   var tiles = draw_tiles(layout)
-  for square in passage { tiles[square] = "***" }
+  for square in marked { tiles[square] = mark.tile }
   var text = "  "
   for column in 0..den.width { text += "  {column_letter(column)}" }
   for row in 0..den.height {

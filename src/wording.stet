@@ -32,6 +32,7 @@ pub const help = """
     lift 2        curl up arm 2
     undo          take back a move
     look          draw the den again
+    reach 2       mark with + each square that arm 2 could grow onto
     hint          get a nudge, and ask again for the move itself
     solution      show the arrangement that the den was built around
     new           go on to the next den
