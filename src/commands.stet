@@ -11,7 +11,7 @@ pub type Command =
   | lift(arm: Size)
   | undo
   | look
-  | reach(arm: Size)
+  | reach(arm: Size?)
   | hint
   | solution
   | new(size: DenSize?, number: u32?)
@@ -25,7 +25,7 @@ pub table Mistake | message: Str {
   bad_grow        | "Give the arm's number, each new bend, and its new tip, as in: grow 2 h6 j6"
   bad_trim        | "Give the arm's number, and its new tip if you like, as in: trim 2 h6"
   bad_lift        | "Give the number of one arm, as in: lift 2"
-  bad_reach       | "Give the number of one arm, as in: reach 2"
+  bad_reach       | "Type reach on its own, or with the number of one arm, as in: reach 2"
   bad_new         | "You may give small, medium or large, and a number up to 4294967295, as in: new large 7"
 }
 
@@ -40,6 +40,7 @@ pub fn parse(line: Str) -> Command? {
     "grow" => parse_grow(rest) else fail Mistake.bad_grow
     "trim" => parse_trim(rest) else fail Mistake.bad_trim
     "lift" => :lift(parse_one_arm(rest) else fail Mistake.bad_lift)
+    "reach" if rest.is_empty() => :reach(none)
     "reach" => :reach(parse_one_arm(rest) else fail Mistake.bad_reach)
     "new" => parse_new(rest) else fail Mistake.bad_new
     _ if verb[0].is_digit() => parse_lay(words) else fail Mistake.bad_arm

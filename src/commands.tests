@@ -8,6 +8,7 @@ test "each command" {
   expect parse("trim 2 h6") == :trim(1, at("h6"))
   expect parse("trim 2") == :trim(1, none)
   expect parse("lift 1") == :lift(0)
+  expect parse("reach") == :reach(none)
   expect parse("reach 2") == :reach(1)
   expect parse("new") == :new(none, none)
   expect parse(each("new large 7", "new 7 large")) == :new(:large, 7)

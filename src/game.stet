@@ -57,7 +57,8 @@ spec fn is_allowed(layout: Layout, command: Command) -> Bool {
       and layout.routes.get(arm) is some(laid)
       and if tip is some(square) { laid.has(square) }
     :lift(arm) => arm < layout.den.arms.size
-    :reach(arm) => layout.spot is not none and arm < layout.den.arms.size
+    :reach(none) => layout.spot is not none
+    :reach(some(arm)) => layout.spot is not none and arm < layout.den.arms.size
     :undo | :look | :hint | :solution | :new(_, _) | :help | :quit => true
   }
 }
@@ -132,7 +133,8 @@ fn Game.obey(edit self, command: Command) -> Reply {
     :lift(arm) => @play(lifted(@layout, arm))
     :undo => @undo()
     :look => @look()
-    :reach(arm) => @reach_of(arm)
+    :reach(none) => @list_reach()
+    :reach(some(arm)) => @mark_reach(arm)
     :hint => @hint()
     :solution =>
       "{view.describe(@puzzle.solution)}\nThat is one way. Type look to see your own again."
@@ -211,7 +213,12 @@ fn Game.hint(edit self) -> Text {
   if hint is :passage(squares, _) { "{view.describe(@layout, squares)}\n{advice}" } else { advice }
 }
 
-fn Game.reach_of(self, arm: Size) -> Text {
+fn Game.list_reach(self) -> Text {
+  if @layout.spot is none { fail Refusal.not_seated }
+  wording.reach_list(reach.prospects(@layout))
+}
+
+fn Game.mark_reach(self, arm: Size) -> Text {
   check_arm(@layout, arm)
   view.describe(@layout, reach.squares_for(@layout, arm), :in_reach)
 }

@@ -71,7 +71,7 @@ type Typed =
   | grow(u8, List<Square>)
   | trim(u8, Square?)
   | lift(u8)
-  | reach(u8)
+  | reach(u8?)
   | undo
   | noise(Text)
 
@@ -86,7 +86,8 @@ test "nothing that is typed crashes the game" (lines: List<Typed>) {
       :trim(arm, some(tip)) => "trim {arm} {tip}"
       :trim(arm, none) => "trim {arm}"
       :lift(arm) => "lift {arm}"
-      :reach(arm) => "reach {arm}"
+      :reach(some(arm)) => "reach {arm}"
+      :reach(none) => "reach"
       :undo => "undo"
       :noise(text) => text
     })
@@ -356,7 +357,7 @@ test "reach marks where a curled arm could go, and where a laid one could go on 
 
 test "reach marks the entrance and stale water like any other square" {
   var game = small_3_after([])
-  game.expect_no_change(each("reach 1", "reach 5"), "Pick her spot first, with sit.")
+  game.expect_no_change(each("reach", "reach 1", "reach 5"), "Pick her spot first, with sit.")
   _ = game.enter("sit g6")
   game.expect_no_change(
     "reach 2",
@@ -384,4 +385,19 @@ test "reach marks the entrance and stale water like any other square" {
 test "reach doesn't announce a win" {
   var game = small_3_after(["sit h3", "arm 4 c3 c2", "arm 1 e4", "arm 3 h6 g6", "arm 2 i6 j6"])
   expect game.enter("reach 1").ends_with("Safe: 6 of 6")
+  game.expect_no_change("reach", "No cluster is neglected.")
+}
+
+test "reach lists the arms for each neglected cluster, as the arms are laid" {
+  var game = small_3_after([])
+  for (move, list) in [
+    ("sit h3", "b2: 4\nc4: 4\nd4: 1 2 3 4\nf5: 1 2 3 4\nf6: 2 3 4\nj7: (1) 2 3 4"),
+    ("arm 4 d3", "b2: 4\nc4: 4\nf5: 1 2 3\nf6: 2 3\nj7: (1) 2 3"),
+    ("arm 1 i7", "b2: 4\nc4: 4\nf5: 2 3\nf6: 2 3"),
+    ("arm 4 e3 e2", "b2: none\nc4: none\nd4: 2 3\nf5: 2 3\nf6: 2 3"),
+  ] {
+    _ = game.enter(move)
+    _ = game.enter("hint")
+    game.expect_no_change("reach", list)
+  }
 }

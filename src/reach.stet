@@ -1,5 +1,6 @@
 // What each arm can get to by growing alone, with nothing taken back and the others where they lie.
 import ./area { Area }
+import ./eggs { is_touched, is_watered }
 import ./grid { Square }
 import ./layout { Layout, Route }
 import ./routes { all_routes }
@@ -8,6 +9,92 @@ import ./water
 // Whether the arm could be grown to lie along the route. The route includes what is laid already.
 pub spec fn is_growth(layout: Layout, arm: Int, route: [Square]) -> Bool {
   layout.can_lay(arm, route) and layout.routes[arm].is_prefix_of(route)
+}
+
+pub spec fn is_way_to(egg: Square, layout: Layout, arm: Int, route: [Square]) -> Bool {
+  is_growth(layout, arm, route) and any square in route { square.touches(egg) }
+}
+
+pub spec fn can_reach(layout: Layout, arm: Int, egg: Square) -> Bool {
+  any route: Route { is_way_to(egg, layout, arm, route) }
+}
+
+// Whether some cluster that has fresh water now would have none, with the arm along the route.
+pub spec fn would_smother(layout: Layout, arm: Int, route: [Square]) -> Bool {
+  any later: Layout {
+    is_laid_so(later, layout, arm, route)
+      and any egg in layout.den.eggs { is_watered(layout, egg) and not is_watered(later, egg) }
+  }
+}
+
+spec fn is_laid_so(later: Layout, layout: Layout, arm: Int, route: [Square]) -> Bool {
+  identical(later.den, layout.den)
+    and later.spot == layout.spot
+    and every other, now in later.routes {
+      if other == arm { now == route } else { layout.routes.get(other) == now }
+    }
+}
+
+// A neglected cluster, and the arms that can reach it.
+pub data Prospect { egg: Square, options: List<ArmOption> }
+
+pub data ArmOption { arm: Size, must_smother: Bool }
+
+// Whether these are just the arms that can reach the cluster, in rising order and rightly marked.
+pub spec fn are_options_for(options: [ArmOption], layout: Layout, egg: Square) -> Bool {
+  (every arm in 0..layout.routes.size {
+    can_reach(layout, arm, egg) == any option in options { option.arm == arm }
+  })
+    and (every index in 1..options.size { options[index - 1].arm < options[index].arm })
+    and every option in options {
+      option.arm < layout.routes.size
+        and option.must_smother == every route: Route {
+          if is_way_to(egg, layout, option.arm, route) { would_smother(layout, option.arm, route) }
+        }
+    }
+}
+
+pub fn prospects(layout: Layout) -> List<Prospect> {
+  claim result.map(prospect => prospect.egg)
+    == layout.den.eggs.filter(egg => not is_touched(layout, egg))
+  claim every prospect in result { are_options_for(prospect.options, layout, prospect.egg) }
+
+  // A cluster with no arm listed means that there is no win without taking something back.
+  claim if any prospect in result { prospect.options.is_empty() } {
+    every later: Layout { not (later.builds_on(layout) and eggs.is_won(later)) }
+  }
+
+  growths_by_arm = List.filled_by(layout.routes.size, arm => growths(layout, arm))
+  eggs.survey(layout).filter(cluster => not cluster.has_arm).map(cluster => Prospect {
+    egg: cluster.square,
+    options: options_for(layout, growths_by_arm, cluster.square),
+  })
+}
+
+fn options_for(layout: Layout, growths_by_arm: [List<Route>], egg: Square) -> List<ArmOption> {
+  var options = List<ArmOption>()
+  for arm, routes in growths_by_arm {
+    ways = routes.filter(route => route.any(square => square.touches(egg)))
+    if not ways.is_empty() {
+      options.push(ArmOption { arm, must_smother: ways.all(way => smothers(layout, arm, way)) })
+    }
+  }
+
+  options
+}
+
+fn smothers(layout: Layout, arm: Size, route: [Square]) -> Bool {
+  proved require layout.can_lay(arm, route)
+  claim result == would_smother(layout, arm, route)
+
+  var later = copy layout
+  later.lay(arm, route) catch _ { panic("a growth broke a rule") }
+  before = eggs.survey(layout)
+  for index, cluster in eggs.survey(later) {
+    if before[index].has_water and not cluster.has_water { return true }
+  }
+
+  false
 }
 
 // The squares that some legal grow of the arm would newly cover.

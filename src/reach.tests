@@ -1,5 +1,7 @@
+import ./builder { DenSize }
+import ./puzzle { Puzzle }
 import ./fixtures { cove, layout_of, squares }
-import ./model { every_extension, tiny_layout }
+import ./model { every_extension, every_solution, tiny_layout }
 
 test "an arm goes on from its tip, with the length and the bends that it has left" {
   expect squares_for(layout_of(cove(), "b2", ["", "d2 e2"]), 1) == squares("f2 f3 f4")
@@ -22,4 +24,54 @@ fn check_squares(layout: Layout) {
 
 test "the squares in reach are those that trying every step finds" {
   for seed in 0..300 { check_squares(tiny_layout(seed)) }
+}
+
+fn has_lost_water(later: Layout, layout: Layout) -> Bool {
+  watered = eggs.survey(layout).filter(cluster => cluster.has_water).map(cluster => cluster.square)
+  eggs.survey(later).any(cluster => watered.has(cluster.square) and not cluster.has_water)
+}
+
+fn slow_prospects(layout: Layout) -> List<Prospect> {
+  var found = List<Prospect>()
+  for index, cluster in eggs.survey(layout) {
+    if cluster.has_arm { continue }
+    var options = List<ArmOption>()
+    for arm in 0..layout.routes.size {
+      ways = every_extension(layout, arm).filter(later => eggs.survey(later)[index].has_arm)
+      must_smother = ways.all(later => has_lost_water(later, layout))
+      if not ways.is_empty() { options.push(ArmOption { arm, must_smother }) }
+    }
+
+    found.push(Prospect { egg: cluster.square, options })
+  }
+
+  found
+}
+
+test "the list is the one that trying every step gives, and none means that there is no win" {
+  var kinds = Set<Text>()
+  for seed in 0..300 {
+    layout = tiny_layout(seed)
+    found = prospects(layout)
+    expect found == slow_prospects(layout)
+    if found.any(prospect => prospect.options.is_empty()) {
+      expect every_solution(layout).is_empty()
+      kinds.add("none")
+    }
+
+    for option in found.flat_map(prospect => prospect.options) {
+      kinds.add(if option.must_smother { "smothers" } else { "harmless" })
+    }
+  }
+
+  expect kinds.size == 3
+}
+
+test "in real dens, reach agrees with trying every step as the arms are cut short" {
+  var layout = Puzzle.new(each(DenSize.small, DenSize.medium), 7).solution
+  for arm, route in copy layout.routes {
+    if arm % 2 == 0 { layout.lift(arm) } else { layout.lay(arm, route[..route.size / 2]) }
+    expect prospects(layout) == slow_prospects(layout)
+    check_squares(layout)
+  }
 }

@@ -2,6 +2,7 @@
 import ./den { Den }
 import ./hints { Hint }
 import ./layout { Layout, Refusal }
+import ./reach { ArmOption, Prospect }
 import ./routes { waypoints_of }
 import ./view
 
@@ -32,12 +33,17 @@ pub const help = """
     lift 2        curl up arm 2
     undo          take back a move
     look          draw the den again
+    reach         list the arms that can reach each neglected cluster
     reach 2       mark with + each square that arm 2 could grow onto
     hint          get a nudge, and ask again for the move itself
     solution      show the arrangement that the den was built around
     new           go on to the next den
     new large 7   pick a size (small, medium or large), a number, or both
     quit          leave
+
+  An arm can reach a cluster if growing that arm alone could touch it.
+  In the list, (1) means that each way there for arm 1 smothers some eggs that have
+  fresh water now, and none means that you can't win without taking something back.
   """
 
 pub fn refusal(den: Den, reason: Refusal) -> Text {
@@ -58,6 +64,18 @@ pub fn refusal(den: Den, reason: Refusal) -> Text {
     :too_bent(needed, limit) =>
       "That takes {needed.with_noun("bend", "bends")}, and this arm's limit is {limit}."
   }
+}
+
+pub fn reach_list(prospects: [Prospect]) -> Text {
+  if prospects.is_empty() { return "No cluster is neglected." }
+  prospects.map(prospect => "{prospect.egg}: {arm_list(prospect.options)}").join("\n")
+}
+
+fn arm_list(options: [ArmOption]) -> Text {
+  if options.is_empty() { return "none" }
+  options
+    .map(option => if option.must_smother { "({option.arm + 1})" } else { "{option.arm + 1}" })
+    .join(" ")
 }
 
 pub fn nudge(layout: Layout, hint: Hint) -> Text {
