@@ -12,6 +12,7 @@ pub type Command =
   | undo
   | look
   | reach(arm: Size?)
+  | spots
   | hint
   | solution
   | new(size: DenSize?, number: u32?)
@@ -26,6 +27,7 @@ pub table Mistake | message: Str {
   bad_trim        | "Give the arm's number, and its new tip if you like, as in: trim 2 h6"
   bad_lift        | "Give the number of one arm, as in: lift 2"
   bad_reach       | "Type reach on its own, or with the number of one arm, as in: reach 2"
+  bad_spots       | "Type just the one word, as in: spots"
   bad_new         | "You may give small, medium or large, and a number up to 4294967295, as in: new large 7"
 }
 
@@ -42,6 +44,7 @@ pub fn parse(line: Str) -> Command? {
     "lift" => :lift(parse_one_arm(rest) else fail Mistake.bad_lift)
     "reach" if rest.is_empty() => :reach(none)
     "reach" => :reach(parse_one_arm(rest) else fail Mistake.bad_reach)
+    "spots" => if rest.is_empty() { :spots } else { fail Mistake.bad_spots }
     "new" => parse_new(rest) else fail Mistake.bad_new
     _ if verb[0].is_digit() => parse_lay(words) else fail Mistake.bad_arm
     _ if rest.is_empty() => one_word_command(verb) else fail Mistake.unknown

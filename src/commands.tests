@@ -10,6 +10,7 @@ test "each command" {
   expect parse("lift 1") == :lift(0)
   expect parse("reach") == :reach(none)
   expect parse("reach 2") == :reach(1)
+  expect parse("spots") == :spots
   expect parse("new") == :new(none, none)
   expect parse(each("new large 7", "new 7 large")) == :new(:large, 7)
   expect parse("new 4294967295") == :new(none, 4294967295)
@@ -28,6 +29,7 @@ test "a mistake names the command that it's in" {
   expect parse(each("trim", "trim a1", "trim 0", "trim 1 x", "trim 1 a1 a2")) fails :bad_trim
   expect parse(each("lift", "lift 0", "lift 1 2", "lift 99999999999999999999")) fails :bad_lift
   expect parse(each("reach 0", "reach a1", "reach 1 2")) fails :bad_reach
+  expect parse("spots 2") fails :bad_spots
   expect parse(each("new huge", "new 1 2", "new small large", "new 4294967296")) fails :bad_new
   expect parse(each("swim", "undo 2", "é")) fails :unknown
 }

@@ -14,11 +14,16 @@ pub type Game {
   puzzle: Puzzle,
   layout: Layout,
   earlier: List<Layout> = [],
-  was_hinted: Bool = false,  // Whether a hint has been given since the last move.
+  was_hinted: Bool = false,        // Whether a hint has been given since the last move.
+  tried_spots: Set<Spot> = Set(),  // Where she has sat in this den. Undo leaves it alone.
 }
   // The den in play is always the one that the puzzle has a solution for.
   claim identical(@layout.den, @puzzle.solution.den)
   claim every layout in @earlier { identical(layout.den, @puzzle.solution.den) }
+  claim if @layout.spot is some(spot) { @tried_spots.has(spot) }
+  claim every layout in @earlier {
+    if layout.spot is some(spot) { @tried_spots.has(spot) }
+  }
 
 pub type Reply = say(Text) | silence | quit
 
@@ -59,7 +64,7 @@ spec fn is_allowed(layout: Layout, command: Command) -> Bool {
     :lift(arm) => arm < layout.den.arms.size
     :reach(none) => layout.spot is not none
     :reach(some(arm)) => layout.spot is not none and arm < layout.den.arms.size
-    :undo | :look | :hint | :solution | :new(_, _) | :help | :quit => true
+    :undo | :look | :spots | :hint | :solution | :new(_, _) | :help | :quit => true
   }
 }
 
@@ -88,14 +93,16 @@ spec fn Game.has_obeyed(self, was: Game, command: Command) -> Bool {
     :undo if was.earlier.is_empty() => identical(self, was)
     :undo => identical(@earlier + [@layout], was.earlier)
       and identical(@puzzle, was.puzzle)
+      and identical(@tried_spots, was.tried_spots)
       and not @was_hinted
     :hint => identical(self, Game { ..was, was_hinted: true })
     :new(size, number) => @puzzle.size == (size else was.puzzle.size)
       and @puzzle.number == (number else (was.puzzle.number +% 1))
       and @layout.spot is none
       and @earlier.is_empty()
+      and @tried_spots.is_empty()
       and not @was_hinted
-    :look | :reach(_) | :solution | :help | :quit => identical(self, was)
+    :look | :reach(_) | :spots | :solution | :help | :quit => identical(self, was)
   }
 }
 
@@ -118,6 +125,9 @@ spec fn Game.is_a_move_on(self, was: Game) -> Bool {
   identical(@earlier, was.earlier + [was.layout])
     and identical(@puzzle, was.puzzle)
     and not @was_hinted
+    and every spot: Spot {
+      @tried_spots.has(spot) == (was.tried_spots.has(spot) or @layout.spot == spot)
+    }
 }
 
 fn Game.obey(edit self, command: Command) -> Reply {
@@ -135,6 +145,7 @@ fn Game.obey(edit self, command: Command) -> Reply {
     :look => @look()
     :reach(none) => @list_reach()
     :reach(some(arm)) => @mark_reach(arm)
+    :spots => wording.spot_list(reach.spots(@layout), @tried_spots)
     :hint => @hint()
     :solution =>
       "{view.describe(@puzzle.solution)}\nThat is one way. Type look to see your own again."
@@ -192,6 +203,7 @@ fn Game.play(edit self, take next: Layout) -> Text {
   proved require identical(next.den, @layout.den)
 
   if next != @layout {
+    if next.spot is some(spot) { @tried_spots.add(spot) }
     @earlier.push(replace(edit @layout, next))
     @was_hinted = false
   }

@@ -72,6 +72,7 @@ type Typed =
   | trim(u8, Square?)
   | lift(u8)
   | reach(u8?)
+  | spots
   | undo
   | noise(Text)
 
@@ -88,6 +89,7 @@ test "nothing that is typed crashes the game" (lines: List<Typed>) {
       :lift(arm) => "lift {arm}"
       :reach(some(arm)) => "reach {arm}"
       :reach(none) => "reach"
+      :spots => "spots"
       :undo => "undo"
       :noise(text) => text
     })
@@ -400,4 +402,76 @@ test "reach lists the arms for each neglected cluster, as the arms are laid" {
     _ = game.enter("hint")
     game.expect_no_change("reach", list)
   }
+}
+
+test "spots stars where she has sat, even if that was undone, until the next new" {
+  unstarred = "Spots with every cluster in reach: c5 d5 d6 e3 f2 f3 g3 h3"
+  starred = "Spots with every cluster in reach: c5 d5* d6 e3 f2 f3 g3 h3*"
+  var game = small_3_after([])
+  game.expect_no_change("spots", unstarred)
+  _ = game.enter("solution")
+  game.expect_no_change("spots", unstarred)
+  for line in ["sit d5", "sit g6", "sit h3", "arm 4 b3", "hint"] { _ = game.enter(line) }
+  game.expect_no_change("spots", starred)
+  for line in ["undo", "undo", "sit c4"] { _ = game.enter(line) }
+  game.expect_no_change("spots", starred)
+  _ = game.enter("new 3")
+  game.expect_no_change("spots", unstarred)
+}
+
+test "a large den can be worked out with spots and reach" {
+  var game = Game.new(Puzzle.new(:large, 7))
+  expect game.enter("spots") == "Spots with every cluster in reach: f6 g6 h6 h7 h8 i7"
+  _ = game.enter("sit h6")
+  expect game.enter("reach") == """
+    c3: 6 7 8
+    c6: 5 6 7 8
+    d6: 1 2 3 4 5 6 7 8
+    d11: 8
+    e10: 3 4 5 6 7 8
+    i10: 1 2 3 4 5 6 7 8
+    k10: 2 3 4 5 6 7 8
+    l4: 5 6 7 8
+    l5: 1 2 3 4 5 6 7 8
+    l6: 1 2 3 4 5 6 7 8
+    l10: 3 4 5 6 7 8
+    m2: 6 7 8
+    m8: 2 3 4 5 6 7 8
+    """
+  _ = game.enter("grow 8 e6")
+  expect game.enter("reach 8") == """
+        a  b  c  d  e  f  g  h  i  j  k  l  m  n  o  p
+     1 ████████████████████████████████████████████████ 1
+     2 ████████████ +  + ███████████████ ~ (o)█████████ 2
+     3 ██████(o) +  +  + ██████ ~  ~  ~  ~  ~ █████████ 3
+     4 ███ +  +  +  +  +  +  +  +  ~ ███(o) ~ █████████ 4
+     5 ███ +  +  +  + ██████ +  ~  ~  ~ (o) ~ █████████ 5
+     6 ███ + (o)(@) 8━━━━━━━╭────╮ ~  ~ (o) ~  ~ ██████ 6
+     7 ███ +  ~  ~ ███ ~  ~ ╰─••─╯ ~  ~  ~ ███ ~ ██████ 7
+     8 ███ ~  ~  ~  ~  ~ ███ ~  ~  ~  ~  ~ (o) ~  ~ ███ 8
+     9 ███ ~  ~ ███ ~ ███ ~  ~  ~  ~  ~  ~  ~  ~ ██████ 9
+    10 ███ ~  ~  ~ (o) ~  ~  ~ (o) ~ (o)(o) ~ ███ ~ ███ 10
+    11 ███ ~  ~ (o) ~ ███ ~  ~ ███ ~  ~ ███ ~  ~  ~ SEA 11
+    12 ███ ~  ~  ~  ~  ~  ~  ~  ~  ~  ~  ~  ~ █████████ 12
+    13 ████████████████████████████████████████████████ 13
+    Arm        1     2     3     4     5     6     7     8
+    Length   0/3   0/4   0/5   0/5   0/6   0/7   0/7   3/9
+    Bends    0/1   0/1   0/1   0/1   0/2   0/2   0/2   0/3
+    Safe: 1 of 13
+    Neglected (no arm): c3 c6 d11 e10 i10 k10 l4 l5 l6 l10 m2 m8
+    """
+  expect game.enter("reach") == """
+    c3: 6 7 8
+    c6: 8
+    d11: none
+    e10: 3 4 5 6 7
+    i10: 1 2 3 4 5 6 7
+    k10: 2 3 4 5 6 7
+    l4: 5 6 7
+    l5: 1 2 3 4 5 6 7
+    l6: 1 2 3 4 5 6 7
+    l10: 3 4 5 6 7
+    m2: 6 7
+    m8: 2 3 4 5 6 7
+    """
 }

@@ -1,8 +1,9 @@
 // What each arm can get to by growing alone, with nothing taken back and the others where they lie.
 import ./area { Area }
+import ./den { Den }
 import ./eggs { is_touched, is_watered }
-import ./grid { Square }
-import ./layout { Layout, Route }
+import ./grid { Spot, Square }
+import ./layout { Layout, Route, is_legal }
 import ./routes { all_routes }
 import ./water
 
@@ -106,8 +107,56 @@ pub fn squares_for(layout: Layout, arm: Size) -> List<Square> {
         and any route: Route { is_growth(layout, arm, route) and route.has(square) })
   }
 
-  covered = Area.of(growths(layout, arm).flat_map(route => route))
+  covered = range_of(layout, arm)
   layout.den.squares().filter(square => covered.has(square) and not layout.routes[arm].has(square))
+}
+
+// Whether some arm could be laid from the spot to each cluster, if it were the only one.
+pub spec fn has_all_in_reach(den: Den, spot: Spot) -> Bool {
+  every egg in den.eggs {
+    any arm in den.arms {
+      any route: Route {
+        is_legal(den, spot, arm, route) and any square in route { square.touches(egg) }
+      }
+    }
+  }
+}
+
+// The spots with every cluster in reach, wherever she and her arms are now.
+pub fn spots(layout: Layout) -> List<Spot> {
+  claim every spot: Spot {
+    result.has(spot) == (layout.den.has_room(spot) and has_all_in_reach(layout.den.value, spot))
+  }
+
+  claim result.map(spot => (spot.corner.column, spot.corner.row)).is_sorted()
+
+  // No spot that can win is left out.
+  claim every win: Layout {
+    if identical(win.den, layout.den) and eggs.is_won(win) and win.spot is some(spot) {
+      result.has(spot)
+    }
+  }
+
+  layout.openings()
+    .filter(opening => reaches_all(opening))
+    .filter_map(opening => opening.spot)
+    .sorted_by(spot => (spot.corner.column, spot.corner.row))
+}
+
+fn reaches_all(opening: Layout) -> Bool {
+  var covered = Area.new()
+  for arm in 0..opening.routes.size { covered = covered.union(range_of(opening, arm)) }
+  covered.neighbors().has_all(Area.of(opening.den.eggs))
+}
+
+// Each square that the arm lies on, or could grow onto.
+fn range_of(layout: Layout, arm: Size) -> Area {
+  require arm < layout.routes.size
+  claim every square: Square {
+    result.has(square) == any route: Route { is_growth(layout, arm, route) and route.has(square) }
+  }
+
+  Area.of(growths(layout, arm).flat_map(route => route))
 }
 
 fn growths(layout: Layout, arm: Size) -> List<Route> {

@@ -1,7 +1,8 @@
 import ./builder { DenSize }
-import ./puzzle { Puzzle }
 import ./fixtures { cove, layout_of, squares }
 import ./model { every_extension, every_solution, tiny_layout }
+import ./puzzle { Puzzle }
+import ./solver
 
 test "an arm goes on from its tip, with the length and the bends that it has left" {
   expect squares_for(layout_of(cove(), "b2", ["", "d2 e2"]), 1) == squares("f2 f3 f4")
@@ -73,5 +74,27 @@ test "in real dens, reach agrees with trying every step as the arms are cut shor
     if arm % 2 == 0 { layout.lift(arm) } else { layout.lay(arm, route[..route.size / 2]) }
     expect prospects(layout) == slow_prospects(layout)
     check_squares(layout)
+  }
+}
+
+test "the spots are those where trying every step gets to each cluster" {
+  var listed = 0
+  for seed in 0..100 {
+    layout = tiny_layout(seed)
+    expected = layout.openings()
+      .filter(opening => slow_prospects(opening).all(prospect => not prospect.options.is_empty()))
+      .filter_map(opening => opening.spot)
+    expect Set.of(spots(layout)) == Set.of(expected) and spots(layout).size == expected.size
+    listed += expected.size
+  }
+
+  expect listed > 0
+}
+
+test "in real dens, each spot that can win is listed" {
+  solution = Puzzle.new(each(DenSize.all), u32(each(0..2))).solution
+  listed = spots(solution)
+  for spot in solution.openings().filter_map(opening => solver.finish(opening)?.spot) {
+    expect listed.has(spot)
   }
 }

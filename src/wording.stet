@@ -1,5 +1,6 @@
 // What the game says, apart from the picture of the den.
 import ./den { Den }
+import ./grid { Spot }
 import ./hints { Hint }
 import ./layout { Layout, Refusal }
 import ./reach { ArmOption, Prospect }
@@ -35,6 +36,7 @@ pub const help = """
     look          draw the den again
     reach         list the arms that can reach each neglected cluster
     reach 2       mark with + each square that arm 2 could grow onto
+    spots         list the spots from which every cluster is in reach
     hint          get a nudge, and ask again for the move itself
     solution      show the arrangement that the den was built around
     new           go on to the next den
@@ -44,6 +46,7 @@ pub const help = """
   An arm can reach a cluster if growing that arm alone could touch it.
   In the list, (1) means that each way there for arm 1 smothers some eggs that have
   fresh water now, and none means that you can't win without taking something back.
+  In spots, * marks one where she has sat in this den. A listed spot may still not win.
   """
 
 pub fn refusal(den: Den, reason: Refusal) -> Text {
@@ -76,6 +79,11 @@ fn arm_list(options: [ArmOption]) -> Text {
   options
     .map(option => if option.must_smother { "({option.arm + 1})" } else { "{option.arm + 1}" })
     .join(" ")
+}
+
+pub fn spot_list(spots: [Spot], starred: Set<Spot>) -> Text {
+  names = spots.map(spot => if starred.has(spot) { "{spot.corner}*" } else { "{spot.corner}" })
+  "Spots with every cluster in reach: {names.join(" ")}"
 }
 
 pub fn nudge(layout: Layout, hint: Hint) -> Text {
