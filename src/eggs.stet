@@ -39,9 +39,21 @@ pub fn survey(layout: Layout) -> List<Cluster> {
   fresh = water.fresh_squares(layout)
   layout.den.eggs.map(egg => Cluster {
     square: egg,
-    has_arm: layout.routes.any(route => route.any(square => square.touches(egg))),
+    has_arm: has_arm(layout, egg),
     has_water: egg.neighbors().any(square => fresh.has(square)),
   })
+}
+
+pub fn neglected(layout: Layout) -> List<Square> {
+  claim result == layout.den.eggs.filter(egg => not is_touched(layout, egg))
+
+  layout.den.eggs.filter(egg => not has_arm(layout, egg))
+}
+
+fn has_arm(layout: Layout, egg: Square) -> Bool {
+  claim result == is_touched(layout, egg)
+
+  layout.routes.any(route => route.any(square => square.touches(egg)))
 }
 
 pub fn are_all_safe(layout: Layout) -> Bool {

@@ -6,7 +6,9 @@ import ./hints
 import ./layout { Layout, Refusal }
 import ./puzzle { Puzzle }
 import ./reach
-import ./routes { NotInLine, are_in_line, meant_route, route_through }
+import ./routes {
+  NotInLine, are_in_line, can_cut_back, keeps_its_start, meant_route, names_itself, route_through,
+}
 import ./view
 import ./wording
 
@@ -74,6 +76,20 @@ spec fn can_trace(layout: Layout, arm: Size, waypoints: [Square]) -> Bool {
     and layout.can_lay(arm, meant_route(spot, waypoints))
 }
 
+// What `reach` counts as a growth is just what `grow` can do: naming the whole of the rest gives
+// it.
+pub proof fn every_growth_can_be_typed(layout: Layout, arm: Size, route: [Square]) {
+  require reach.is_growth(layout, arm, route)
+
+  spec laid = layout.routes[arm]
+  spec rest = route[laid.size..]
+  claim can_trace(layout, arm, laid + rest)
+  claim layout.spot is some(spot) and meant_route(spot, laid + rest) == route
+
+  prove laid + rest == route
+  if layout.spot is some(spot) { names_itself(spot, route) }
+}
+
 // What each command does to the game as it `was`.
 spec fn Game.has_obeyed(self, was: Game, command: Command) -> Bool {
   match command {
@@ -85,6 +101,7 @@ spec fn Game.has_obeyed(self, was: Game, command: Command) -> Bool {
     :grow(arm, waypoints) => was.layout.spot is some(spot)
       and was.layout.routes.get(arm) is some(laid)
       and @has_moved_one_arm(was, arm, meant_route(spot, laid + waypoints))
+      and @layout.builds_on(was.layout)
     :trim(arm, tip) => was.layout.routes.get(arm) is some(laid)
       and @layout.routes.get(arm) is some(kept)
       and @has_moved_one_arm(was, arm, kept)
@@ -174,6 +191,7 @@ fn traced(take layout: Layout, arm: Size, waypoints: [Square]) -> Layout {
 fn grown(take layout: Layout, arm: Size, waypoints: [Square]) -> Layout {
   check_arm(layout, arm)
   whole = layout.routes[arm] + waypoints
+  proof if layout.spot is some(spot) { keeps_its_start(spot, layout.routes[arm], waypoints) }
   traced(layout, arm, whole)
 }
 
@@ -185,6 +203,7 @@ fn trimmed(take layout: Layout, arm: Size, tip: Square?) -> Layout {
     none => max(laid.size - 1, 0)
   }
 
+  proof if size > 0 { can_cut_back(layout, arm, size) }
   if size == 0 { layout.lift(arm) } else { layout.lay(arm, laid[..size]) }
   layout
 }

@@ -7,6 +7,8 @@ import ./layout { Layout, Route, is_legal }
 import ./routes { all_routes }
 import ./water
 
+part proofs/reach
+
 // Whether the arm could be grown to lie along the route. The route includes what is laid already.
 pub spec fn is_growth(layout: Layout, arm: Int, route: [Square]) -> Bool {
   layout.can_lay(arm, route) and layout.routes[arm].is_prefix_of(route)
@@ -47,11 +49,13 @@ pub spec fn are_options_for(options: [ArmOption], layout: Layout, egg: Square) -
     can_reach(layout, arm, egg) == any option in options { option.arm == arm }
   })
     and (every index in 1..options.size { options[index - 1].arm < options[index].arm })
-    and every option in options {
-      option.arm < layout.routes.size
-        and option.must_smother == every route: Route {
-          if is_way_to(egg, layout, option.arm, route) { would_smother(layout, option.arm, route) }
-        }
+    and every option in options { option.is_right(layout, egg) }
+}
+
+spec fn ArmOption.is_right(self, layout: Layout, egg: Square) -> Bool {
+  @arm < layout.routes.size
+    and @must_smother == every route: Route {
+      if is_way_to(egg, layout, @arm, route) { would_smother(layout, @arm, route) }
     }
 }
 
@@ -66,16 +70,34 @@ pub fn prospects(layout: Layout) -> List<Prospect> {
   }
 
   growths_by_arm = List.filled_by(layout.routes.size, arm => growths(layout, arm))
-  eggs.survey(layout).filter(cluster => not cluster.has_arm).map(cluster => Prospect {
-    egg: cluster.square,
-    options: options_for(layout, growths_by_arm, cluster.square),
-  })
+  prove every later: Layout {
+    every egg: Square {
+      if later.builds_on(layout) and is_touched(later, egg) {
+        any arm in 0..layout.routes.size { can_reach(layout, arm, egg) }
+      }
+    }
+  } by {
+    touched_later_is_in_reach(later, layout, egg)
+  }
+
+  eggs.neglected(layout)
+    .map(egg => Prospect { egg, options: options_for(layout, growths_by_arm, egg) })
 }
 
 fn options_for(layout: Layout, growths_by_arm: [List<Route>], egg: Square) -> List<ArmOption> {
+  proved require lists_growths(growths_by_arm, layout)
+  claim are_options_for(result, layout, egg)
+
   var options = List<ArmOption>()
   for arm, routes in growths_by_arm {
+    invariant every option in options { option.arm < arm and option.is_right(layout, egg) }
+    invariant every index in 1..options.size { options[index - 1].arm < options[index].arm }
+    invariant every earlier in 0..arm {
+      can_reach(layout, earlier, egg) == any option in options { option.arm == earlier }
+    }
+
     ways = routes.filter(route => route.any(square => square.touches(egg)))
+    prove every route: Route { ways.has(route) == is_way_to(egg, layout, arm, route) }
     if not ways.is_empty() {
       options.push(ArmOption { arm, must_smother: ways.all(way => smothers(layout, arm, way)) })
     }
@@ -90,6 +112,15 @@ fn smothers(layout: Layout, arm: Size, route: [Square]) -> Bool {
 
   var later = copy layout
   later.lay(arm, route) catch _ { panic("a growth broke a rule") }
+  prove is_laid_so(later, layout, arm, route)
+  prove every other: Layout {
+    if is_laid_so(other, layout, arm, route) {
+      every egg: Square { is_watered(other, egg) == is_watered(later, egg) }
+    }
+  } by {
+    has_same_water(other, later, layout, arm, route)
+  }
+
   before = eggs.survey(layout)
   for index, cluster in eggs.survey(later) {
     if before[index].has_water and not cluster.has_water { return true }
@@ -113,11 +144,13 @@ pub fn squares_for(layout: Layout, arm: Size) -> List<Square> {
 
 // Whether some arm could be laid from the spot to each cluster, if it were the only one.
 pub spec fn has_all_in_reach(den: Den, spot: Spot) -> Bool {
-  every egg in den.eggs {
-    any arm in den.arms {
-      any route: Route {
-        is_legal(den, spot, arm, route) and any square in route { square.touches(egg) }
-      }
+  every egg in den.eggs { is_in_reach(den, spot, egg) }
+}
+
+spec fn is_in_reach(den: Den, spot: Spot, egg: Square) -> Bool {
+  any arm in den.arms {
+    any route: Route {
+      is_legal(den, spot, arm, route) and any square in route { square.touches(egg) }
     }
   }
 }
@@ -137,15 +170,33 @@ pub fn spots(layout: Layout) -> List<Spot> {
     }
   }
 
-  layout.openings()
-    .filter(opening => reaches_all(opening))
-    .filter_map(opening => opening.spot)
+  layout.den.spots()
+    .filter(spot => reaches_all_from(layout, spot))
     .sorted_by(spot => (spot.corner.column, spot.corner.row))
 }
 
-fn reaches_all(opening: Layout) -> Bool {
+fn reaches_all_from(layout: Layout, spot: Spot) -> Bool {
+  claim result == (layout.den.has_room(spot) and has_all_in_reach(layout.den.value, spot))
+
+  var opening = copy layout
+  opening.sit(spot) catch _ { return false }
   var covered = Area.new()
-  for arm in 0..opening.routes.size { covered = covered.union(range_of(opening, arm)) }
+  for arm in 0..opening.routes.size {
+    invariant every square: Square {
+      covered.has(square) == any earlier in 0..arm {
+        any route: Route { is_growth(opening, earlier, route) and route.has(square) }
+      }
+    }
+
+    covered = covered.union(range_of(opening, arm))
+  }
+
+  prove every egg: Square {
+    covered.neighbors().has(egg)
+      == any arm in 0..opening.routes.size { can_reach(opening, arm, egg) }
+  }
+
+  proof curled_arms_reach_alike(opening, spot)
   covered.neighbors().has_all(Area.of(opening.den.eggs))
 }
 

@@ -2,7 +2,7 @@
 import ./area { Area }
 import ./den { Arm }
 import ./grid { Direction, Spot, Square }
-import ./layout { Route, count_bends, previous_square, square_before, turns_before }
+import ./layout { Layout, Route, count_bends, previous_square, square_before, turns_before }
 
 part proofs/routes
 

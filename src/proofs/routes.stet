@@ -58,3 +58,40 @@ proof fn names_next_run(spot: Spot, waypoints: [Square], route: [Square], first:
   prove leg_start(spot, waypoints, route[last]) == from
   prove straight_run(from, route[last]) == route[first..last + 1]
 }
+
+// An arm's own squares, named one by one, stand for that same route.
+pub proof fn names_itself(spot: Spot, route: [Square]) {
+  require is_unbroken(spot, route)
+  claim are_in_line(spot, route) and meant_route(spot, route) == route
+  decreases route.size
+
+  if not route.is_empty() {
+    last = route.size - 1
+    names_itself(spot, route[..last])
+    names_next_run(spot, route[..last], route, last, last)
+    prove route[..last] + [route[last]] == route
+  }
+}
+
+// Naming more squares after an arm's own takes none of those back.
+pub proof fn keeps_its_start(spot: Spot, laid: [Square], more: [Square]) {
+  require is_unbroken(spot, laid)
+  claim laid.is_prefix_of(meant_route(spot, laid + more))
+  decreases more.size
+
+  if more.is_empty() {
+    names_itself(spot, laid)
+  } else {
+    keeps_its_start(spot, laid, more[..more.size - 1])
+    prove (laid + more)[..laid.size + more.size - 1] == laid + more[..more.size - 1]
+  }
+}
+
+pub proof fn can_cut_back(layout: Layout, arm: Int, size: Int) {
+  require 0 <= arm < layout.routes.size, 1 <= size <= layout.routes[arm].size
+  claim layout.can_lay(arm, layout.routes[arm][..size])
+
+  if layout.spot is some(spot) {
+    can_stop_short(layout.den.arms[arm], spot, layout.routes[arm][..size], layout.routes[arm])
+  }
+}
