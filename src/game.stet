@@ -86,7 +86,6 @@ pub proof fn every_growth_can_be_typed(layout: Layout, arm: Size, route: [Square
   claim can_trace(layout, arm, laid + rest)
   claim layout.spot is some(spot) and meant_route(spot, laid + rest) == route
 
-  prove laid + rest == route
   if layout.spot is some(spot) { names_itself(spot, route) }
 }
 

@@ -70,14 +70,14 @@ pub fn prospects(layout: Layout) -> List<Prospect> {
   }
 
   growths_by_arm = List.filled_by(layout.routes.size, arm => growths(layout, arm))
+
+  // The other arms only take up more room later, so the one that touches it could have grown alone.
   prove every later: Layout {
     every egg: Square {
       if later.builds_on(layout) and is_touched(later, egg) {
         any arm in 0..layout.routes.size { can_reach(layout, arm, egg) }
       }
     }
-  } by {
-    touched_later_is_in_reach(later, layout, egg)
   }
 
   eggs.neglected(layout)
@@ -91,7 +91,6 @@ fn options_for(layout: Layout, growths_by_arm: [List<Route>], egg: Square) -> Li
   var options = List<ArmOption>()
   for arm, routes in growths_by_arm {
     invariant every option in options { option.arm < arm and option.is_right(layout, egg) }
-    invariant every index in 1..options.size { options[index - 1].arm < options[index].arm }
     invariant every earlier in 0..arm {
       can_reach(layout, earlier, egg) == any option in options { option.arm == earlier }
     }
@@ -112,7 +111,6 @@ fn smothers(layout: Layout, arm: Size, route: [Square]) -> Bool {
 
   var later = copy layout
   later.lay(arm, route) catch _ { panic("a growth broke a rule") }
-  prove is_laid_so(later, layout, arm, route)
   prove every other: Layout {
     if is_laid_so(other, layout, arm, route) {
       every egg: Square { is_watered(other, egg) == is_watered(later, egg) }

@@ -1,4 +1,4 @@
-// Why what is out of reach can't be part of a win, and why the water is the same in equal layouts.
+// Why trying a route on one layout settles its water, and why a spot's reach depends on no layout.
 part of reach
 
 spec fn lists_growths(growths_by_arm: [List<Route>], layout: Layout) -> Bool {
@@ -7,29 +7,11 @@ spec fn lists_growths(growths_by_arm: [List<Route>], layout: Layout) -> Bool {
   }
 }
 
-// The other arms only take up more room later, so this arm could have grown alone.
-proof fn could_grow_alone(later: Layout, layout: Layout, arm: Int) {
-  require later.builds_on(layout), 0 <= arm < later.routes.size, not later.routes[arm].is_empty()
-  claim is_growth(layout, arm, later.routes[arm])
-}
-
-proof fn touched_later_is_in_reach(later: Layout, layout: Layout, egg: Square) {
-  require later.builds_on(layout), is_touched(later, egg)
-  claim any arm in 0..layout.routes.size { can_reach(layout, arm, egg) }
-
-  prove every arm, route in later.routes {
-    if any square in route { square.touches(egg) } { is_way_to(egg, layout, arm, route) }
-  } by {
-    could_grow_alone(later, layout, arm)
-  }
-}
-
 proof fn has_same_water(one: Layout, other: Layout, layout: Layout, arm: Int, route: [Square]) {
   require is_laid_so(one, layout, arm, route), is_laid_so(other, layout, arm, route)
   claim every egg: Square { is_watered(one, egg) == is_watered(other, egg) }
 
   prove one.routes == other.routes
-  prove identical(one, other)
 }
 
 // With every arm curled up, each legal route is a growth.

@@ -68,8 +68,6 @@ pub proof fn names_itself(spot: Spot, route: [Square]) {
   if not route.is_empty() {
     last = route.size - 1
     names_itself(spot, route[..last])
-    names_next_run(spot, route[..last], route, last, last)
-    prove route[..last] + [route[last]] == route
   }
 }
 
@@ -83,7 +81,6 @@ pub proof fn keeps_its_start(spot: Spot, laid: [Square], more: [Square]) {
     names_itself(spot, laid)
   } else {
     keeps_its_start(spot, laid, more[..more.size - 1])
-    prove (laid + more)[..laid.size + more.size - 1] == laid + more[..more.size - 1]
   }
 }
 
