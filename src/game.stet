@@ -76,8 +76,7 @@ spec fn can_trace(layout: Layout, arm: Size, waypoints: [Square]) -> Bool {
     and layout.can_lay(arm, meant_route(spot, waypoints))
 }
 
-// What `reach` counts as a growth is just what `grow` can do: naming the whole of the rest gives
-// it.
+// Each route that `reach` counts on is a legal `grow`: the one that names all of its new squares.
 pub proof fn every_growth_can_be_typed(layout: Layout, arm: Size, route: [Square]) {
   require reach.is_growth(layout, arm, route)
 
