@@ -33,6 +33,29 @@ Smothered (no fresh water): b2
 
 Arm 4 touches the eggs at b2, but it has cut off their water: `~` is fresh and `.` is stale. Lay it again with a bend, by `arm 4 c3 c2`. Then `arm 3 h6 g6` and `arm 2 i6 j6` win.
 
+## Letting the game count
+
+| Type | To |
+|-|-|
+| `grow 2 h6 j6` | Go on from arm 2's tip, or from her side if it's curled up. Length and bends count over the whole arm. |
+| `trim 2 h6` | Cut arm 2 back to end on h6. `trim 2` takes off one square. |
+| `reach` | List the arms that can reach each neglected cluster. |
+| `reach 2` | Draw the den with `+` on each square that arm 2 could grow onto, whatever that does to the water. |
+| `spots` | List the spots from which every cluster is in reach, with all arms curled up. A `*` marks one where she has sat in this den. |
+
+An arm can reach a cluster if growing that arm alone could touch it, with the others where they lie. In the den above, after `sit h3` and `arm 4 e3 e2`, `reach` says:
+
+```
+b2: none
+c4: none
+d4: 1 2 3
+f5: 1 2 3
+f6: 2 3
+j7: (1) 2 3
+```
+
+`none` means that you can't win without taking something back. `(1)` means that each of arm 1's ways there would smother some cluster that has fresh water now. Each arm is judged alone, so a spot or a position with every cluster in reach may still not win.
+
 ## How sure it is
 
 **Proved**
@@ -41,7 +64,11 @@ Arm 4 touches the eggs at b2, but it has cut off their water: `~` is fresh and `
 - A spot or a route that keeps the rules is accepted, and a refused move changes nothing.
 - A cluster counts as safe exactly when an arm touches it and a path of open water leads from the entrance to its side. A den counts as won exactly when all are safe.
 - An arm runs straight to each square that you name, in order, and stops at the last. Squares of her body at the start are skipped.
-- `sit` seats her there and curls up every arm. `arm` and `lift` change just that arm. `undo` brings back the position before the last move that changed anything. No other command but `new` changes the position.
+- `sit` seats her there and curls up every arm. `arm`, `grow`, `trim` and `lift` change just that arm. `undo` brings back the position before the last move that changed anything. No other command but `new` changes the position.
+- `grow` is accepted when `arm` would be with the arm's present squares first, lays that same route, and takes nothing back. `trim` keeps the arm up to the square that you name, or all but its last square.
+- `reach` finds exactly the arms that can reach each neglected cluster, in rising order, and exactly which of them would have to smother eggs. For one arm, it finds exactly the squares that a legal `grow` would newly cover. If it finds no arm for a cluster, there is no win without taking something back.
+- `spots` finds exactly the spots with every cluster in reach, by column and then by row, and leaves out none that can win. The game remembers just the spots where she has sat since the den began, whatever is undone.
+- `reach` and `spots` change nothing: not the position, what `undo` takes back, or the next hint.
 - The search behind the hints misses no solution, in a den of any size. So every win from where you are has one arm on all of a hinted passage, a spot or a position that is called lost is lost, and each arm that you're told to lift is in the way even once the others named are lifted. If you can still win by laying arms or making them longer, you're never told to take anything back.
 - That search keeps the den, her spot and every square of the arms that are laid, and the squares that a hint gives for an arm lay the route that it found.
 
@@ -55,4 +82,5 @@ The proofs begin once a line has been read as a command, and end before the repl
 - That those checks pass, and that building a den or finding a hint finishes. Hints are compared with trying every arrangement in tiny dens, and followed to a win in real ones of each size.
 - That the spot and the water matter in the dens that are picked. Ten small and ten medium ones are tried.
 - That a size and a number always give the same den. 101 small, 31 medium and 13 large ones are pinned.
+- That the replies to `reach` and `spots` show what was found, with the right marks, parentheses and stars, and come quickly in large dens.
 - Reading what you type as a command, the words of hints and refusals, the picture and its lists, and the exit codes.
