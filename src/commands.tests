@@ -25,13 +25,16 @@ test "case, commas, spaces and the word arm don't matter" {
 test "a mistake names the command that it's in" {
   expect parse(each("sit", "sit z9", "sit a1 a2")) fails :bad_sit
   expect parse(each("arm", "arm 1", "1", "arm 0 a1", "arm -1 a1", "1 a1 x")) fails :bad_arm
-  expect parse(each("grow", "grow 1", "grow a1", "grow 0 a1", "grow 1 a1 x")) fails :bad_grow
-  expect parse(each("trim", "trim a1", "trim 0", "trim 1 x", "trim 1 a1 a2")) fails :bad_trim
   expect parse(each("lift", "lift 0", "lift 1 2", "lift 99999999999999999999")) fails :bad_lift
-  expect parse(each("reach 0", "reach a1", "reach 1 2")) fails :bad_reach
-  expect parse("spots 2") fails :bad_spots
   expect parse(each("new huge", "new 1 2", "new small large", "new 4294967296")) fails :bad_new
   expect parse(each("swim", "undo 2", "é")) fails :unknown
+}
+
+test "a mistake in grow, trim, reach or spots names that command" {
+  expect parse(each("grow", "grow 1", "grow a1", "grow 0 a1", "grow 1 a1 x")) fails :bad_grow
+  expect parse(each("trim", "trim a1", "trim 0", "trim 1 x", "trim 1 a1 a2")) fails :bad_trim
+  expect parse(each("reach 0", "reach a1", "reach 1 2")) fails :bad_reach
+  expect parse("spots 2") fails :bad_spots
 }
 
 test "a move is read as the arm and the squares that were typed" (
