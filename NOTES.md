@@ -1,7 +1,8 @@
 # Notes
 
 ## Open questions about the spec
-None.
+1. What should `swap` do when a route is too long or too bent for the arm that would take it? The ticket doesn't say. Trading anyway would break rule 2, and cutting the route short would break rule 12, so the whole swap is refused. The words are those of `arm`, which say "this arm" and don't name it.
+2. Does a swap count as taking something back? A swap can rescue a position where `reach` says "none" or a hint says to lift an arm, and the ticket keeps those replies as they are. So in rules 6 and 9 it does count, and `help` says so. Hints never suggest a swap.
 
 ## Rules that must always hold
 1. My arms never cross or share a square, and never lie on rock, eggs or the mother.
@@ -15,6 +16,8 @@ None.
 9. I can trust what is shown: `reach` names and marks exactly what my arms can reach, "none" means that I can't win without taking something back, and `spots` never leaves out a spot that can win.
 10. An arm that I grow or trim keeps every rule for arms, and no other arm moves.
 11. Asking `reach` or `spots` changes nothing: not my position, what `undo` takes back, or which hint comes next.
+12. After a swap my arms cover the same squares as before, so no cluster gains or loses an arm or its water. She and the other arms don't move.
+13. One `undo` takes back the whole swap.
 
 ## Other rules
 - Her spot is two squares by two. She may be moved, which curls up every arm.
@@ -27,12 +30,13 @@ None.
 - Laying an arm that is already laid replaces its whole route.
 - `grow` does what `arm` would if given the arm's present squares and then those named, with the same replies and refusals.
 - `trim` refuses a square that isn't the arm's. With no square, it curls up an arm of one square and leaves a curled arm as it is.
-- `grow` and `trim` are each one move, for `undo` and for hints.
-- `grow`, `trim` and `reach` refuse a malformed line first, then any line before she is seated, and then an arm that the den lacks, whatever squares are named. Arm 0 is malformed, as it is for `lift`, and so is any word after `spots`.
-- A move that changes nothing leaves nothing to undo.
+- `swap` is refused if either route would exceed its new arm's length or limit on bends. If both would, the refusal is about the arm with the lower number, whichever was typed first.
+- `grow`, `trim` and `swap` are each one move, for `undo` and for hints.
+- `grow`, `trim`, `swap` and `reach` refuse a malformed line first, then any line before she is seated, and then an arm that the den lacks, whatever squares are named. Arm 0 is malformed, as it is for `lift`, and so is any word after `spots`.
+- A move that changes nothing, such as swapping an arm with itself or two curled arms, leaves nothing to undo.
 - A cluster that has neither an arm nor water is in both lists, and is drawn as smothered.
 - Any safe arrangement wins, not just the one that the den was built around. Play may go on after a win.
-- To a hint, finishing from here means laying arms or making them longer, with nothing taken back. It names at most three squares of a passage. A second hint, with no move between, gives the move, as the arm's whole route.
+- To a hint, finishing from here means laying arms or making them longer, with nothing taken back or swapped. It names at most three squares of a passage. A second hint, with no move between, gives the move, as the arm's whole route.
 - An arm can reach a cluster if some legal `grow` of that arm alone would touch it. `reach` puts the arm in parentheses if each such `grow` would smother some cluster, even that one, that has fresh water now.
 - `reach 2` marks each square that a legal `grow` would newly cover, even the entrance, whatever that does to the water. It never adds the line that announces a win.
 - `spots` lists, by column and then by row, each spot from which some curled arm can reach each cluster. A star stays when the `sit` is undone, and `new` clears the stars, even for the same den.
