@@ -9,6 +9,7 @@ pub type Command =
   | grow(arm: Size, waypoints: List<Square>)
   | trim(arm: Size, tip: Square?)
   | lift(arm: Size)
+  | swap(first: Size, second: Size)
   | undo
   | look
   | reach(arm: Size?)
@@ -26,6 +27,7 @@ pub table Mistake | message: Str {
   bad_grow        | "Give the arm's number, each new bend, and its new tip, as in: grow 2 h6 j6"
   bad_trim        | "Give the arm's number, and its new tip if you like, as in: trim 2 h6"
   bad_lift        | "Give the number of one arm, as in: lift 2"
+  bad_swap        | "Give the numbers of two arms, as in: swap 1 2"
   bad_reach       | "Type reach on its own, or with the number of one arm, as in: reach 2"
   bad_spots       | "Type just the one word, as in: spots"
   bad_new         | "You may give small, medium or large, and a number up to 4294967295, as in: new large 7"
@@ -42,6 +44,7 @@ pub fn parse(line: Str) -> Command? {
     "grow" => parse_grow(rest) else fail Mistake.bad_grow
     "trim" => parse_trim(rest) else fail Mistake.bad_trim
     "lift" => :lift(parse_one_arm(rest) else fail Mistake.bad_lift)
+    "swap" => parse_swap(rest) else fail Mistake.bad_swap
     "reach" if rest.is_empty() => :reach(none)
     "reach" => :reach(parse_one_arm(rest) else fail Mistake.bad_reach)
     "spots" => if rest.is_empty() { :spots } else { fail Mistake.bad_spots }
@@ -90,6 +93,11 @@ fn parse_trim(words: [Text]) -> Command? {
     [number, name] => :trim(try parse_arm(number), try Square.parse(name))
     else => none
   }
+}
+
+fn parse_swap(words: [Text]) -> Command? {
+  [first, second] = words else return none
+  :swap(try parse_arm(first), try parse_arm(second))
 }
 
 fn parse_one_arm(words: [Text]) -> Size? {

@@ -8,6 +8,7 @@ test "each command" {
   expect parse("trim 2 h6") == :trim(1, at("h6"))
   expect parse("trim 2") == :trim(1, none)
   expect parse("lift 1") == :lift(0)
+  expect parse("swap 1 4") == :swap(0, 3)
   expect parse("reach") == :reach(none)
   expect parse("reach 2") == :reach(1)
   expect parse("spots") == :spots
@@ -35,6 +36,11 @@ test "a mistake in grow, trim, reach or spots names that command" {
   expect parse(each("trim", "trim a1", "trim 0", "trim 1 x", "trim 1 a1 a2")) fails :bad_trim
   expect parse(each("reach 0", "reach a1", "reach 1 2")) fails :bad_reach
   expect parse("spots 2") fails :bad_spots
+}
+
+test "swap needs exactly two arms' numbers" {
+  line = each("swap", "swap 1", "swap 0 1", "swap 1 0", "swap -1 2", "swap 1 f4", "swap 1 2 3")
+  expect parse(line) fails :bad_swap
 }
 
 test "a move is read as the arm and the squares that were typed" (

@@ -64,6 +64,8 @@ spec fn is_allowed(layout: Layout, command: Command) -> Bool {
       and layout.routes.get(arm) is some(laid)
       and if tip is some(square) { laid.has(square) }
     :lift(arm) => arm < layout.den.arms.size
+    :swap(first, second) =>
+      layout.can_take_over(first, second) and layout.can_take_over(second, first)
     :reach(none) => layout.spot is not none
     :reach(some(arm)) => layout.spot is not none and arm < layout.den.arms.size
     :undo | :look | :spots | :hint | :solution | :new(_, _) | :help | :quit => true
@@ -105,6 +107,7 @@ spec fn Game.has_obeyed(self, was: Game, command: Command) -> Bool {
       and @has_moved_one_arm(was, arm, kept)
       and is_cut_back(kept, laid, tip)
     :lift(arm) => @has_moved_one_arm(was, arm, [])
+    :swap(first, second) => @has_traded_routes(was, first, second)
     :undo if was.earlier.is_empty() => identical(self, was)
     :undo => identical(@earlier + [@layout], was.earlier)
       and identical(@puzzle, was.puzzle)
@@ -127,6 +130,16 @@ spec fn Game.has_moved_one_arm(self, was: Game, arm: Size, route: [Square]) -> B
     and @layout.routes.get(arm) is some(moved)
     and moved == route
     and every other, laid in was.layout.routes { other == arm or @layout.routes.get(other) == laid }
+}
+
+spec fn Game.has_traded_routes(self, was: Game, first: Size, second: Size) -> Bool {
+  @is_a_move_on(was)
+    and @layout.spot == was.layout.spot
+    and @layout.routes.get(first) == was.layout.routes.get(second)
+    and @layout.routes.get(second) == was.layout.routes.get(first)
+    and every other, laid in was.layout.routes {
+      other == first or other == second or @layout.routes.get(other) == laid
+    }
 }
 
 spec fn is_cut_back(kept: [Square], laid: [Square], tip: Square?) -> Bool {
@@ -156,6 +169,7 @@ fn Game.obey(edit self, command: Command) -> Reply {
     :grow(arm, waypoints) => @play(grown(@layout, arm, waypoints))
     :trim(arm, tip) => @play(trimmed(@layout, arm, tip))
     :lift(arm) => @play(lifted(@layout, arm))
+    :swap(first, second) => @play(swapped(@layout, first, second))
     :undo => @undo()
     :look => @look()
     :reach(none) => @list_reach()
@@ -208,6 +222,11 @@ fn trimmed(take layout: Layout, arm: Size, tip: Square?) -> Layout {
 
 fn lifted(take layout: Layout, arm: Size) -> Layout {
   layout.lift(arm)
+  layout
+}
+
+fn swapped(take layout: Layout, first: Size, second: Size) -> Layout {
+  layout.swap(first, second)
   layout
 }
 

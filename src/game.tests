@@ -44,6 +44,7 @@ test "mistakes and questions leave the game as it was" {
     ("lift 5", "arms 1 to 4"),
     ("swim", "Type help"),
     ("help", "lift 2"),
+    ("help", "swap 1 4"),
     ("look", "Den: small 1"),
     ("solution", "Safe: 6 of 6"),
   )
@@ -71,6 +72,7 @@ type Typed =
   | grow(u8, List<Square>)
   | trim(u8, Square?)
   | lift(u8)
+  | swap(u8, u8)
   | reach(u8?)
   | spots
   | undo
@@ -87,6 +89,7 @@ test "nothing that is typed crashes the game" (lines: List<Typed>) {
       :trim(arm, some(tip)) => "trim {arm} {tip}"
       :trim(arm, none) => "trim {arm}"
       :lift(arm) => "lift {arm}"
+      :swap(first, second) => "swap {first} {second}"
       :reach(some(arm)) => "reach {arm}"
       :reach(none) => "reach"
       :spots => "spots"
@@ -307,6 +310,92 @@ test "after a grow or a trim, the next hint is only a nudge again" {
   var game = small_3_after(["sit h3", "arm 4 f3", "hint"])
   _ = game.enter(each("grow 4 e3", "trim 4", "trim 4 g3"))
   expect game.enter("hint").ends_with("Type hint again for the move.")
+}
+
+// A swap has to end on the screen and the position that laying the arms that way would.
+fn Game.expect_swap(edit self, line: Str, moves: [Str]) {
+  laid_by_hand = small_3_after(moves)
+  expect @enter(line) == laid_by_hand.status()
+  expect @layout == laid_by_hand.layout
+}
+
+test "a swap can free the arm that a cluster needs, and announces a win" {
+  var game = small_3_after(["sit h3", "arm 1 e3", "arm 4 e4"])
+  expect game.enter("reach") == "b2: none\nc4: none\nf6: 2 3 (4)\nj7: 2 3"
+  game.expect_swap(each("swap 1 4", "swap 4 1"), ["sit h3", "arm 4 e3", "arm 1 e4"])
+  expect game.enter("reach") == "b2: 4\nc4: 4\nf6: 2 3\nj7: 2 3"
+  for move in ["grow 4 c3 c2", "arm 3 h6 g6", "arm 2 i6 j6"] { _ = game.enter(move) }
+  game.expect_swap("swap 3 2", ["sit h3", "arm 4 c3 c2", "arm 1 e4", "arm 2 h6 g6", "arm 3 i6 j6"])
+  expect game.status().ends_with(wording.victory)
+}
+
+test "a curled arm takes over the route, and each swap is one move to undo" {
+  var game = small_3_after(["sit h3", "arm 4 h6 g6"])
+  game.expect_swap("swap 4 3", ["sit h3", "arm 3 h6 g6"])
+  game.expect_swap("swap 2 3", ["sit h3", "arm 2 h6 g6"])
+  game.expect_same([("trim 2", "arm 2 h6")])
+  for arm in [2, 3, 4] {
+    expect game.enter("undo") == small_3_after(["sit h3", "arm {arm} h6 g6"]).status()
+  }
+}
+
+test "swapping an arm with itself, or two curled arms, changes nothing" {
+  var game = small_3_after(["sit h3", "arm 2 h6", "hint"])
+  game.expect_no_change(each("swap 2 2", "swap 1 3", "swap 1 1"), game.status())
+  expect game.enter("undo") == small_3_after(["sit h3"]).status()
+}
+
+test "after a swap, the next hint is only a nudge again" {
+  var game = small_3_after(["sit h3", "arm 1 e3", "hint", "swap 1 4"])
+  expect game.enter("hint").ends_with("Type hint again for the move.")
+}
+
+test "swap refuses a malformed line, then any before she sits, then an arm that the den lacks" {
+  example = "Give the numbers of two arms, as in: swap 1 2"
+  var game = small_3_after([])
+  game.expect_no_change("swap 1", example)
+  for line in ["swap 1 2", "swap 1 1", "swap 1 5"] {
+    game.expect_no_change(line, "Pick her spot first, with sit.")
+  }
+
+  game = small_3_after(["sit h3", "arm 1 f4"])
+  for line in ["swap 1 5", "swap 5 1", "swap 5 5"] {
+    game.expect_no_change(line, "In this den she uses arms 1 to 4.")
+  }
+
+  for line in ["swap", "swap 0 1", "swap 0 5", "swap 1 f4", "swap 1 2 3"] {
+    game.expect_no_change(line, example)
+  }
+
+  expect game.enter("undo") == small_3_after(["sit h3"]).status()
+}
+
+test "a swap that would take an arm past its limits is refused, in either order" {
+  var game = small_3_after(["sit h3", "arm 1 e4", "arm 2 h6 g6", "arm 4 d3", "hint"])
+  for (first, second, reply) in [
+    (1, 4, "That takes 4 squares, and this arm's length is 3."),
+    (3, 4, "That takes 4 squares, and this arm's length is 3."),
+    (1, 2, "That takes 1 bend, and this arm's limit is 0."),
+  ] {
+    game.expect_no_change("swap {first} {second}", reply)
+    game.expect_no_change("swap {second} {first}", reply)
+  }
+}
+
+test "in a large den, a swapped route goes on by its new arm's limits" {
+  var game = Game.new(Puzzle.new(:large, 7))
+  _ = game.enter("sit h6")
+  before = game.enter("arm 8 f6")
+  after = game.enter("swap 8 1")
+  expect after
+    == before
+      .replace(" 8━━━━╭", " 1━━━━╭")
+      .replace("Length   0/3", "Length   2/3")
+      .replace("2/9", "0/9")
+  expect game.enter("reach 1") == after
+    .replace("(o)(o) ~  1━", "(o)(o) +  1━")
+    .replace(" 7 ███ ~  ~  ~ ███ ~ ", " 7 ███ ~  ~  ~ ███ + ")
+  expect game.enter("undo") == before
 }
 
 test "reach marks where a curled arm could go, and where a laid one could go on to" {

@@ -144,6 +144,26 @@ pub fn Layout.lift(edit self, arm: Size) {
   @routes[arm] = []
 }
 
+// Makes the two arms trade routes, if each route is within its new arm's limits.
+pub fn Layout.swap(edit self, first: Size, second: Size) {
+  spot = @spot else fail Refusal.not_seated
+  (lower, higher) = (min(first, second), max(first, second))
+  if higher >= @routes.size { fail Refusal.no_such_arm }
+
+  // The lower arm is checked first, so that either order gets the same refusal.
+  check_fit(@den.value, spot, @den.arms[lower], @routes[higher])
+  check_fit(@den.value, spot, @den.arms[higher], @routes[lower])
+  @routes.swap(lower, higher)
+}
+
+// Whether the arm could lie just as the other does now, within its own limits.
+pub spec fn Layout.can_take_over(self, arm: Size, other: Size) -> Bool {
+  @spot is some(spot)
+    and @den.arms.get(arm) is some(limits)
+    and @routes.get(other) is some(route)
+    and (route.is_empty() or is_legal(@den.value, spot, limits, route))
+}
+
 // A new start from each spot where she fits.
 pub fn Layout.openings(self) -> List<Layout> {
   claim every opening in result {
@@ -216,6 +236,11 @@ fn check_route(den: Den, spot: Spot, arm: Arm, route: [Square]) {
   if route.size > arm.length { fail Refusal.too_long(route.size, arm.length) }
   bends = count_bends(spot, route)
   if bends > arm.bends { fail Refusal.too_bent(bends, arm.bends) }
+}
+
+// Any arm can curl up, so an empty route always fits.
+fn check_fit(den: Den, spot: Spot, arm: Arm, route: [Square]) {
+  if not route.is_empty() { check_route(den, spot, arm, route) }
 }
 
 fn check_clear(routes: [Route], arm: Size, route: [Square]) {

@@ -43,6 +43,15 @@ test "an arm may be laid again over its own squares, and lifting it frees them" 
   expect refusal(layout, 1, "d2 e2") is none
 }
 
+test "a swap checks both arms, and the lower one first whichever is named first" {
+  den = Den { ..cove(), arms: [Arm { length: 2, bends: 1 }, Arm { length: 3, bends: 0 }] }
+  (first, second) = each((0, 1), (1, 0))
+  var neither_fits = layout_of(den, "b2", ["c4 d4", "d2 e2 f2"])
+  expect neither_fits.swap(first, second) fails :too_long(3, 2)
+  var only_lower_fits = layout_of(den, "b2", ["c4 d4", "d2 e2"])
+  expect only_lower_fits.swap(first, second) fails :too_bent(1, 0)
+}
+
 test "moving her curls up every arm" {
   var layout = layout_of(cove(), "b2", ["d2", "c4"])
   layout.sit(spot_at("d4"))

@@ -32,6 +32,7 @@ pub const help = """
     trim 2 h6     cut arm 2 back to end on h6
     trim 2        take one square off arm 2
     lift 2        curl up arm 2
+    swap 1 4      make arms 1 and 4 trade routes, if each is within the other's limits
     undo          take back a move
     look          draw the den again
     reach         list the arms that can reach each neglected cluster
@@ -46,6 +47,7 @@ pub const help = """
   An arm can reach a cluster if growing that arm alone could touch it.
   In the list, (1) means that each way there for arm 1 smothers some eggs that have
   fresh water now, and none means that you can't win without taking something back.
+  For reach and for hints, a swap counts as taking something back.
   In spots, * marks one where she has sat in this den. A listed spot may still not win.
   """
 
