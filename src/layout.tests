@@ -1,8 +1,14 @@
 import ./fixtures { at, cove, layout_of, spot_at, squares }
+import ./model
 
 fn refusal(take layout: Layout, arm: Size, route: Str) -> Refusal? {
   layout.lay(arm, squares(route)) catch reason { return reason }
   none
+}
+
+fn after_swap(take layout: Layout, first: Size, second: Size) -> Layout? {
+  layout.swap(first, second) catch _ { return none }
+  layout
 }
 
 test "she has to sit, where there is room, before she lays an arm" {
@@ -50,6 +56,15 @@ test "a swap checks both arms, and the lower one first whichever is named first"
   expect neither_fits.swap(first, second) fails :too_long(3, 2)
   var only_lower_fits = layout_of(den, "b2", ["c4 d4", "d2 e2"])
   expect only_lower_fits.swap(first, second) fails :too_bent(1, 0)
+}
+
+test "a swap does what lifting both arms and laying them again would" {
+  start = model.tiny_layout(each(0..20))
+  for layout in model.every_extension(start, 0).flat_map(laid => model.every_extension(laid, 1)) {
+    for (first, second) in [(0, 1), (1, 0), (0, 2), (2, 1), (1, 1), (0, 3)] {
+      expect after_swap(layout, first, second) == model.swap_by_hand(layout, first, second)
+    }
+  }
 }
 
 test "moving her curls up every arm" {

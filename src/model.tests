@@ -29,6 +29,23 @@ pub fn every_extension(layout: Layout, arm: Size) -> List<Layout> {
   found
 }
 
+// A swap done the long way: lift both arms, and lay each on the other's route, if the rules allow.
+pub fn swap_by_hand(layout: Layout, first: Size, second: Size) -> Layout? {
+  var traded = layout
+  for arm in [first, second] {
+    traded.lift(arm) catch _ { return none }
+  }
+
+  for (arm, other) in [(first, second), (second, first)] {
+    route = layout.routes[other]
+    if not route.is_empty() {
+      traded.lay(arm, route) catch _ { return none }
+    }
+  }
+
+  traded
+}
+
 // A tiny random den with the mother seated, and now and then an arm laid. Many have no solution.
 pub fn tiny_layout(seed: Int) -> Layout {
   var rng = random.new(seed)

@@ -34,6 +34,15 @@ done
 } | "$PROGRAM" --size large --den "$den" > out
 tail -n 2 out | grep -q 'Every cluster is safe'
 
+# Every pair of arms is swapped over and over. Whether a swap is made or refused, the den stays won.
+{
+  cat moves
+  awk 'BEGIN { for (i = 0; i < 2048; i++) print "swap", i % 8 + 1, int(i / 8) % 8 + 1 }'
+} | "$PROGRAM" --size large --den "$den" > out
+wins=$(grep -c '^Every cluster is safe' out)
+refusals=$(grep -c '^That takes ' out)
+[ $((wins + refusals)) = 2049 ] || { echo "swaps gave $wins wins and $refusals refusals"; exit 1; }
+
 # Input that can't be read, such as a folder, ends it with 1.
 status=0
 "$PROGRAM" --den 3 < . > out 2> errors || status=$?
