@@ -22,6 +22,19 @@ pub spec fn is_won(layout: Layout) -> Bool {
   every egg in layout.den.eggs { is_touched(layout, egg) and is_watered(layout, egg) }
 }
 
+// Whether no cluster has gained or lost an arm or its water.
+pub spec fn fare_the_same(now: Layout, was: Layout) -> Bool {
+  every egg in was.den.eggs {
+    is_touched(now, egg) == is_touched(was, egg) and is_watered(now, egg) == is_watered(was, egg)
+  }
+}
+
+// It makes no difference to the eggs which arm lies on a square.
+pub proof fn any_arm_will_do(now: Layout, was: Layout) {
+  require now.covers_the_same_as(was)
+  claim fare_the_same(now, was)
+}
+
 pub fn survey(layout: Layout) -> List<Cluster> {
   claim result.size == layout.den.eggs.size
   claim every index, egg in layout.den.eggs {

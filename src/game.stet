@@ -108,6 +108,8 @@ spec fn Game.has_obeyed(self, was: Game, command: Command) -> Bool {
       and is_cut_back(kept, laid, tip)
     :lift(arm) => @has_moved_one_arm(was, arm, [])
     :swap(first, second) => @has_traded_routes(was, first, second)
+      and @layout.covers_the_same_as(was.layout)
+      and eggs.fare_the_same(@layout, was.layout)
     :undo if was.earlier.is_empty() => identical(self, was)
     :undo => identical(@earlier + [@layout], was.earlier)
       and identical(@puzzle, was.puzzle)
@@ -227,6 +229,7 @@ fn lifted(take layout: Layout, arm: Size) -> Layout {
 
 fn swapped(take layout: Layout, first: Size, second: Size) -> Layout {
   layout.swap(first, second)
+  proof eggs.any_arm_will_do(layout, old layout)
   layout
 }
 

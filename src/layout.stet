@@ -146,6 +146,19 @@ pub fn Layout.lift(edit self, arm: Size) {
 
 // Makes the two arms trade routes, if each route is within its new arm's limits.
 pub fn Layout.swap(edit self, first: Size, second: Size) {
+  claim succeeds
+    == ((old self).can_take_over(first, second) and (old self).can_take_over(second, first))
+  claim if succeeds {
+    @routes[first] == old @routes[second] and @routes[second] == old @routes[first]
+  }
+
+  claim every other, laid in old @routes {
+    other == first or other == second or @routes[other] == laid
+  }
+
+  claim if fails { identical(self, old self) }
+  claim @covers_the_same_as(old self)
+
   spot = @spot else fail Refusal.not_seated
   (lower, higher) = (min(first, second), max(first, second))
   if higher >= @routes.size { fail Refusal.no_such_arm }
@@ -197,6 +210,13 @@ pub fn Layout.arm_at(self, square: Square) -> Size? {
 
 pub spec fn Layout.has_arm_on(self, square: Square) -> Bool {
   any route in @routes { route.has(square) }
+}
+
+// Whether she and her arms lie on the same squares of the same den, whichever arm is where.
+pub spec fn Layout.covers_the_same_as(self, other: Layout) -> Bool {
+  identical(@den, other.den)
+    and @spot == other.spot
+    and every square: Square { @has_arm_on(square) == other.has_arm_on(square) }
 }
 
 pub spec fn Layout.has_arm_through(self, passage: [Square]) -> Bool {
