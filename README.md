@@ -39,9 +39,12 @@ Arm 4 touches the eggs at b2, but it has cut off their water: `~` is fresh and `
 |-|-|
 | `grow 2 h6 j6` | Go on from arm 2's tip, or from her side if it's curled up. Length and bends count over the whole arm. |
 | `trim 2 h6` | Cut arm 2 back to end on h6. `trim 2` takes off one square. |
+| `swap 1 4` | Make arms 1 and 4 trade routes. If one is curled up, it takes over the other's route, and the other curls up. |
 | `reach` | List the arms that can reach each neglected cluster. |
 | `reach 2` | Draw the den with `+` on each square that arm 2 could grow onto, whatever that does to the water. |
 | `spots` | List the spots from which every cluster is in reach, with all arms curled up. A `*` marks one where she has sat in this den. |
+
+A swap is one move for `undo`. Each arm keeps its own limits, so the swap is refused if a route is too long or too bent for the arm that would take it.
 
 An arm can reach a cluster if growing that arm alone could touch it, with the others where they lie. In the den above, after `sit h3` and `arm 4 e3 e2`, `reach` says:
 
@@ -56,6 +59,8 @@ j7: (1) 2 3
 
 `none` means that you can't win without taking something back. `(1)` means that each of arm 1's ways there would smother some cluster that has fresh water now. Each arm is judged alone, so a spot or a position with every cluster in reach may still not win.
 
+For `reach` and for hints, here and below, a swap counts as taking something back. So one may rescue a position that they call lost: after `sit h3`, `arm 1 e3` and `arm 4 e4`, no arm can reach b2 until you `swap 1 4`.
+
 ## How sure it is
 
 **Proved**
@@ -66,10 +71,11 @@ j7: (1) 2 3
 - An arm runs straight to each square that you name, in order, and stops at the last. Squares of her body at the start are skipped.
 - `sit` seats her there and curls up every arm. `arm`, `grow`, `trim` and `lift` change just that arm. `undo` brings back the position before the last move that changed anything. No other command but `new` changes the position.
 - `grow` is accepted when `arm` would be with the arm's present squares first, lays that same route, and takes nothing back. `trim` keeps the arm up to the square that you name, or all but its last square.
+- `swap` is accepted exactly when she is seated, the den has both arms, and each route is within its new arm's limits. Those two arms trade routes, and she and the others don't move. The arms cover the same squares as before, no cluster gains or loses an arm or its water, and one `undo` takes it all back.
 - `reach` finds exactly the arms that can reach each neglected cluster, in rising order, and exactly which of them would have to smother eggs. For one arm, it finds exactly the squares that a legal `grow` would newly cover. If it finds no arm for a cluster, there is no win without taking something back.
 - `spots` finds exactly the spots with every cluster in reach, by column and then by row, and leaves out none that can win. The game remembers just the spots where she has sat since the den began, whatever is undone.
 - `reach` and `spots` change nothing: not the position, what `undo` takes back, or the next hint.
-- The search behind the hints misses no solution, in a den of any size. So every win from where you are has one arm on all of a hinted passage, a spot or a position that is called lost is lost, and each arm that you're told to lift is in the way even once the others named are lifted. If you can still win by laying arms or making them longer, you're never told to take anything back.
+- The search behind the hints misses no solution, in a den of any size. So every win from where you are has one arm on all of a hinted passage, a spot that is called lost is lost, a position that is called lost can't be won without taking something back, and each arm that you're told to lift is in the way even once the others named are lifted. If you can still win by laying arms or making them longer, you're never told to take anything back.
 - That search keeps the den, her spot and every square of the arms that are laid, and the squares that a hint gives for an arm lay the route that it found.
 
 The proofs begin once a line has been read as a command, and end before the reply is put into words. They don't show that a search finishes, or that nothing panics.
@@ -83,4 +89,4 @@ The proofs begin once a line has been read as a command, and end before the repl
 - That the spot and the water matter in the dens that are picked. Ten small and ten medium ones are tried.
 - That a size and a number always give the same den. 101 small, 31 medium and 13 large ones are pinned.
 - That the replies to `reach` and `spots` show what was found, with the right marks, parentheses and stars, and come quickly in large dens.
-- Reading what you type as a command, the words of hints and refusals, the picture and its lists, and the exit codes.
+- Reading what you type as a command, which refusal you get, the words of hints and refusals, the picture and its lists, and the exit codes.
