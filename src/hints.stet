@@ -107,6 +107,7 @@ fn next_step(layout: Layout, finished: Layout) -> Hint {
   best = runs.find_max_by(run => run.size) else panic("an unsolved den needs another move")
   run = runs[best]
 
+  // If even the longest run is empty, no move has a forced square.
   prove every index, move in moves {
     if run.is_empty() {
       runs[index].is_empty() and every square in move.route { not is_forced(layout, [square]) }
