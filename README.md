@@ -69,24 +69,29 @@ For `reach` and for hints, here and below, a swap counts as taking something bac
 - A spot or a route that keeps the rules is accepted, and a refused move changes nothing.
 - A cluster counts as safe exactly when an arm touches it and a path of open water leads from the entrance to its side. A den counts as won exactly when all are safe.
 - An arm runs straight to each square that you name, in order, and stops at the last. Squares of her body at the start are skipped.
-- `sit` seats her there and curls up every arm. `arm`, `grow`, `trim` and `lift` change just that arm. `undo` brings back the position before the last move that changed anything. No other command but `new` changes the position.
-- `grow` is accepted when `arm` would be with the arm's present squares first, lays that same route, and takes nothing back. `trim` keeps the arm up to the square that you name, or all but its last square.
+- `sit` seats her there and curls up every arm. `arm`, `grow`, `trim` and `lift` change just that arm. `undo` brings back the position before the last move that changed anything. Apart from these, only `swap` and `new` change the position.
+- `grow` does what `arm` would if you typed the arm's present squares and then the new ones. It takes nothing back. `trim` keeps the arm up to the square that you name, or all but its last square.
 - `swap` is accepted exactly when she is seated, the den has both arms, and each route is within its new arm's limits. Those two arms trade routes, and she and the others don't move. The arms cover the same squares as before, no cluster gains or loses an arm or its water, and one `undo` takes it all back.
-- `reach` finds exactly the arms that can reach each neglected cluster, in rising order, and exactly which of them would have to smother eggs. For one arm, it finds exactly the squares that a legal `grow` would newly cover. If it finds no arm for a cluster, there is no win without taking something back.
-- `spots` finds exactly the spots with every cluster in reach, by column and then by row, and leaves out none that can win. The game remembers just the spots where she has sat since the den began, whatever is undone.
+- `reach` finds exactly the arms that can reach each neglected cluster, in rising order, and exactly which of them would have to smother eggs that have water now. For one arm, it finds exactly the squares that a legal `grow` would newly cover. If it finds no arm for a cluster, there is no win without taking something back.
+- `spots` finds exactly the spots with every cluster in reach, by column and then by row, and leaves out none that can win. For the stars, the game remembers exactly where she has sat in this den, even if you undo it.
 - `reach` and `spots` change nothing: not the position, what `undo` takes back, or the next hint.
-- The search behind the hints misses no solution, in a den of any size. So every win from where you are has one arm on all of a hinted passage, a spot that is called lost is lost, a position that is called lost can't be won without taking something back, and each arm that you're told to lift is in the way even once the others named are lifted. If you can still win by laying arms or making them longer, you're never told to take anything back.
-- That search keeps the den, her spot and every square of the arms that are laid, and the squares that a hint gives for an arm lay the route that it found.
+- If a hint says that an arm must use a passage, every win that takes nothing back has one arm on all of it.
+- If a hint calls her spot lost, there is no win from that spot. If it calls your position lost, there is no win without taking something back.
+- Each arm that a hint tells you to lift is in the way, even once the others that it names are lifted. If you can win without taking anything back, you're never told to lift an arm or move her.
+- The squares that a hint gives for an arm lay the route that it found, which keeps every square that the arm has now.
 
-The proofs begin once a line has been read as a command, and end before the reply is put into words. They don't show that a search finishes, or that nothing panics.
+The proofs begin once a line has been read as a command, and they don't cover the reply. So for `reach`, `spots`, hints and safe eggs, working out the answer is proved, and showing it to you is only tested. They also don't show that a search finishes, or that the game never crashes.
 
 **Checked on every call**
+
+If either check failed, the game would stop with an error.
 - Each new den has an arrangement that wins by those rules.
-- Each arrangement that the search finds wins too. The rest of a hint is proved from that check: its spot is good, lifting its arms is enough, its move leads to a win, and if it says that no passage is forced, none is.
+- Each arrangement that a hint is based on wins too. Given that, it's proved that a suggested spot can win, that lifting the named arms is enough, that a suggested move leads to a win, and that if a hint says no passage is forced, none is.
 
 **Only tested**
 - That those checks pass, and that building a den or finding a hint finishes. Hints are compared with trying every arrangement in tiny dens, and followed to a win in real ones of each size.
 - That the spot and the water matter in the dens that are picked. Ten small and ten medium ones are tried.
 - That a size and a number always give the same den. 101 small, 31 medium and 13 large ones are pinned.
-- That the replies to `reach` and `spots` show what was found, with the right marks, parentheses and stars, and come quickly in large dens.
-- Reading what you type as a command, which refusal you get, the words of hints and refusals, the picture and its lists, and the exit codes.
+- That rock never counts as water. The proofs keep her and her arms in the water, and rely on this to keep them off rock.
+- That `reach`, `spots` and hints show what was found for your present position, with the right marks, parentheses and stars. That `reach` and `spots` come quickly in large dens.
+- Reading what you type as a command, which refusal you get, the words of hints and refusals, the picture and its lists, the line that announces a win, and the exit codes.
