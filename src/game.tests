@@ -211,11 +211,13 @@ test "an arm that is laid to the end of the stars is taken on from there, and no
   expect game.enter("hint").ends_with("Try: arm 4 c3 c2")
 }
 
-fn small_3_after(lines: [Str]) -> Game {
-  var game = Game.new(Puzzle.new(:small, 3))
+fn small_den_after(number: u32, lines: [Str]) -> Game {
+  var game = Game.new(Puzzle.new(:small, number))
   for line in lines { _ = game.enter(line) }
   game
 }
+
+fn small_3_after(lines: [Str]) -> Game { small_den_after(3, lines) }
 
 // Each line has to have the same reply and the same effect as the one that is paired with it.
 fn Game.expect_same(edit self, pairs: [(Str, Str)]) {
@@ -370,16 +372,42 @@ test "swap refuses a malformed line, then any before she sits, then an arm that 
   expect game.enter("undo") == small_3_after(["sit h3"]).status()
 }
 
+fn Game.expect_refused_swap(edit self, first: Int, second: Int, reply: Str) {
+  @expect_no_change("swap {first} {second}", reply)
+  @expect_no_change("swap {second} {first}", reply)
+}
+
 test "a swap that would take an arm past its limits is refused, in either order" {
   var game = small_3_after(["sit h3", "arm 1 e4", "arm 2 h6 g6", "arm 4 d3", "hint"])
-  for (first, second, reply) in [
-    (1, 4, "That takes 4 squares, and this arm's length is 3."),
-    (3, 4, "That takes 4 squares, and this arm's length is 3."),
-    (1, 2, "That takes 1 bend, and this arm's limit is 0."),
-  ] {
-    game.expect_no_change("swap {first} {second}", reply)
-    game.expect_no_change("swap {second} {first}", reply)
-  }
+  game.expect_refused_swap(1, 4, "Arm 4's route takes 4 squares, and arm 1's length is 3.")
+  game.expect_refused_swap(3, 4, "Arm 4's route takes 4 squares, and arm 3's length is 3.")
+  game.expect_refused_swap(1, 2, "Arm 2's route takes 1 bend, and arm 1's limit is 0.")
+}
+
+test "a route that is both too long and too bent to swap is refused for its length" {
+  var game = small_3_after(["sit h3", "arm 4 c3 c2"])
+  game.expect_refused_swap(4, 1, "Arm 4's route takes 6 squares, and arm 1's length is 3.")
+  game.expect_refused_swap(2, 4, "Arm 4's route takes 6 squares, and arm 2's length is 3.")
+  expect game.enter("undo") == small_3_after(["sit h3"]).status()
+}
+
+test "a refused swap names the arm that has the route now, while arm and grow name none" {
+  var game = small_3_after(["sit h3", "arm 4 f3 f2"])
+  game.expect_refused_swap(4, 1, "Arm 4's route takes 1 bend, and arm 1's limit is 0.")
+  game.expect_swap("swap 4 2", ["sit h3", "arm 2 f3 f2"])
+  game.expect_refused_swap(1, 2, "Arm 2's route takes 1 bend, and arm 1's limit is 0.")
+  _ = game.enter("lift 2")
+  game.expect_no_change("arm 1 f3 f2", "That takes 1 bend, and this arm's limit is 0.")
+  game.expect_no_change("grow 1 d3", "That takes 4 squares, and this arm's length is 3.")
+}
+
+test "if neither route fits, a swap is refused for the one that the lower arm would take" {
+  var game = small_den_after(0, ["sit c5", "arm 4 d8 h8", "arm 3 e5 e4 f4"])
+  game.expect_refused_swap(4, 3, "Arm 4's route takes 6 squares, and arm 3's length is 4.")
+  _ = game.enter("trim 4 e8")
+  game.expect_refused_swap(4, 3, "Arm 3's route takes 2 bends, and arm 4's limit is 1.")
+  _ = game.enter("trim 3")
+  expect game.enter("swap 4 3").contains("Length   0/3   0/4   3/4   2/6\n")
 }
 
 test "in a large den, a swapped route goes on by its new arm's limits" {
