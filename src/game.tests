@@ -410,6 +410,60 @@ test "if neither route fits, a swap is refused for the one that the lower arm wo
   expect game.enter("swap 4 3").contains("Length   0/3   0/4   3/4   2/6\n")
 }
 
+// What an arm uses and what it may use, read from a row of the table under the picture.
+fn shown_use(screen: Str, heading: Str, arm: Int) -> (Int, Int) {
+  row = screen.lines().first_where(line => line.starts_with(heading)) else panic("no such row")
+  cell = row.words().get(arm) else panic("no such arm")
+  [used, limit] = cell.split('/').filter_map(digits => digits.to_int()) else panic("a bad cell")
+  (used, limit)
+}
+
+// All that the table gives as a reason why `taker` can't have the route of `holder`, length first.
+fn shown_misfits(screen: Str, holder: Int, taker: Int) -> List<Text> {
+  var misfits = List<Text>()
+  for (heading, unit, limit_name) in [("Length", "square", "length"), ("Bends", "bend", "limit")] {
+    (used, _) = shown_use(screen, heading, holder)
+    (_, limit) = shown_use(screen, heading, taker)
+    if used > limit {
+      amount = used.with_noun(unit, "{unit}s")
+      misfits.push(
+        "Arm {holder}'s route takes {amount}, and arm {taker}'s {limit_name} is {limit}."
+      )
+    }
+  }
+
+  misfits
+}
+
+test "with arms laid at random, each refused swap is true of the table that the player sees" {
+  // In these dens a shorter arm has more bends than a longer one, so both routes can fail to fit.
+  (size, number) = each((DenSize.small, 0), (DenSize.medium, 0), (DenSize.large, 2))
+  var game = Game.new(Puzzle.new(size, u32(number)))
+  var rng = random.new(1)
+  var kinds = Set<(Bool, Bool)>()
+  arms = game.layout.routes.size
+  for _ in 0..20 {
+    _ = game.enter(game.winning_moves()[0])
+    for arm in 0..arms {
+      if rng.chance(0.8) { game.lay_at_random(arm, edit rng) }
+    }
+
+    screen = game.status()
+    for lower in 1..=arms {
+      for higher in lower + 1..=arms {
+        for_lower = shown_misfits(screen, holder: higher, taker: lower)
+        for_higher = shown_misfits(screen, holder: lower, taker: higher)
+        misfits = for_lower + for_higher
+        game.expect_refused_swap(lower, higher, misfits.first() else continue)
+        kinds.add((for_lower.is_empty(), for_higher.is_empty()))
+      }
+    }
+  }
+
+  // Swaps were refused for just the lower arm, for just the higher one, and for both.
+  expect kinds.size == 3
+}
+
 test "in a large den, a swapped route goes on by its new arm's limits" {
   var game = Game.new(Puzzle.new(:large, 7))
   _ = game.enter("sit h6")
