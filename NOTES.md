@@ -1,7 +1,7 @@
 # Notes
 
 ## Open questions about the spec
-1. What should `swap` do when a route is too long or too bent for the arm that would take it? The ticket doesn't say. Trading anyway would break rule 2, and cutting the route short would break rule 12, so the whole swap is refused. The words are those of `arm`, which say "this arm" and don't name it.
+1. What should `swap` do when a route is too long or too bent for the arm that would take it? The ticket doesn't say. Trading anyway would break rule 2, and cutting the route short would break rule 12, so the whole swap is refused.
 2. Does a swap count as taking something back? A swap can rescue a position where `reach` says "none" or a hint says to lift an arm, and the ticket keeps those replies as they are. So in rules 6 and 9 it does count, and `help` says so. Hints never suggest a swap.
 
 ## Rules that must always hold
@@ -18,6 +18,7 @@
 11. Asking `reach` or `spots` changes nothing: not my position, what `undo` takes back, or which hint comes next.
 12. After a swap my arms cover the same squares as before, so no cluster gains or loses an arm or its water. She and the other arms don't move.
 13. One `undo` takes back the whole swap.
+14. When a swap is refused for a limit, the reply is true of the two arms that it names: the first one's route takes that much, the second one has that limit, and the route exceeds it. The order in which I type them makes no difference.
 
 ## Other rules
 - Her spot is two squares by two. She may be moved, which curls up every arm.
@@ -30,7 +31,7 @@
 - Laying an arm that is already laid replaces its whole route.
 - `grow` does what `arm` would if given the arm's present squares and then those named, with the same replies and refusals.
 - `trim` refuses a square that isn't the arm's. With no square, it curls up an arm of one square and leaves a curled arm as it is.
-- `swap` is refused if either route would exceed its new arm's length or limit on bends. If both would, the refusal is about the arm with the lower number, whichever was typed first.
+- `swap` is refused if either route would exceed its new arm's length or limit on bends. If both would, the refusal is about the route that the lower-numbered arm would take. A route that is both too long and too bent is refused for its length.
 - `grow`, `trim` and `swap` are each one move, for `undo` and for hints.
 - `grow`, `trim`, `swap` and `reach` refuse a malformed line first, then any line before she is seated, and then an arm that the den lacks, whatever squares are named. Arm 0 is malformed, as it is for `lift`, and so is any word after `spots`.
 - A move that changes nothing, such as swapping an arm with itself or two curled arms, leaves nothing to undo.

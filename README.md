@@ -44,7 +44,9 @@ Arm 4 touches the eggs at b2, but it has cut off their water: `~` is fresh and `
 | `reach 2` | Draw the den with `+` on each square that arm 2 could grow onto, whatever that does to the water. |
 | `spots` | List the spots from which every cluster is in reach, with all arms curled up. A `*` marks one where she has sat in this den. |
 
-A swap is one move for `undo`. Each arm keeps its own limits, so the swap is refused if a route is too long or too bent for the arm that would take it.
+A swap is one move for `undo`. Each arm keeps its own limits, so the swap is refused if a route is too long or too bent for the arm that would take it. The reply names the arm that lies on that route, and then the one that can't take it:
+
+    Arm 4's route takes 6 squares, and arm 1's length is 3.
 
 An arm can reach a cluster if growing that arm alone could touch it, with the others where they lie. In the den above, after `sit h3` and `arm 4 e3 e2`, `reach` says:
 

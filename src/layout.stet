@@ -71,6 +71,11 @@ pub type Refusal =
   | not_on_arm(square: Square, arm: Size)
   | too_long(needed: Int, limit: Int)
   | too_bent(needed: Int, limit: Int)
+  | too_long_to_swap(Misfit)
+  | too_bent_to_swap(Misfit)
+
+// The route that `holder` lies on needs more squares, or more bends, than `taker` is allowed.
+pub data Misfit { holder: Size, taker: Size, needed: Int, limit: Int }
 
 pub fn Layout.new(take den: Den) -> Layout {
   claim identical(result.den.value, old den) and result.spot is none
@@ -164,9 +169,23 @@ pub fn Layout.swap(edit self, first: Size, second: Size) {
   if higher >= @routes.size { fail Refusal.no_such_arm }
 
   // The lower arm is checked first, so that either order gets the same refusal.
-  check_fit(@den.value, spot, @den.arms[lower], @routes[higher])
-  check_fit(@den.value, spot, @den.arms[higher], @routes[lower])
+  @check_fit(spot, holder: higher, taker: lower)
+  @check_fit(spot, holder: lower, taker: higher)
   @routes.swap(lower, higher)
+}
+
+// The route is laid already, so its new arm's limits are the only rules that it could break.
+fn Layout.check_fit(self, spot: Spot, holder: Size, taker: Size) {
+  route = @routes[holder]
+  arm = @den.arms[taker]
+  if route.size > arm.length {
+    fail Refusal.too_long_to_swap(Misfit { holder, taker, needed: route.size, limit: arm.length })
+  }
+
+  bends = count_bends(spot, route)
+  if bends > arm.bends {
+    fail Refusal.too_bent_to_swap(Misfit { holder, taker, needed: bends, limit: arm.bends })
+  }
 }
 
 // Whether the arm could lie just as the other does now, within its own limits.
@@ -256,11 +275,6 @@ fn check_route(den: Den, spot: Spot, arm: Arm, route: [Square]) {
   if route.size > arm.length { fail Refusal.too_long(route.size, arm.length) }
   bends = count_bends(spot, route)
   if bends > arm.bends { fail Refusal.too_bent(bends, arm.bends) }
-}
-
-// Any arm can curl up, so an empty route always fits.
-fn check_fit(den: Den, spot: Spot, arm: Arm, route: [Square]) {
-  if not route.is_empty() { check_route(den, spot, arm, route) }
 }
 
 fn check_clear(routes: [Route], arm: Size, route: [Square]) {

@@ -53,9 +53,11 @@ test "a swap checks both arms, and the lower one first whichever is named first"
   den = Den { ..cove(), arms: [Arm { length: 2, bends: 1 }, Arm { length: 3, bends: 0 }] }
   (first, second) = each((0, 1), (1, 0))
   var neither_fits = layout_of(den, "b2", ["c4 d4", "d2 e2 f2"])
-  expect neither_fits.swap(first, second) fails :too_long(3, 2)
+  too_long = Misfit { holder: 1, taker: 0, needed: 3, limit: 2 }
+  expect neither_fits.swap(first, second) fails :too_long_to_swap(too_long)
   var only_lower_fits = layout_of(den, "b2", ["c4 d4", "d2 e2"])
-  expect only_lower_fits.swap(first, second) fails :too_bent(1, 0)
+  too_bent = Misfit { holder: 0, taker: 1, needed: 1, limit: 0 }
+  expect only_lower_fits.swap(first, second) fails :too_bent_to_swap(too_bent)
 }
 
 test "a swap does what lifting both arms and laying them again would" {

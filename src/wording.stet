@@ -2,7 +2,7 @@
 import ./den { Den }
 import ./grid { Spot }
 import ./hints { Hint }
-import ./layout { Layout, Refusal }
+import ./layout { Layout, Misfit, Refusal }
 import ./reach { ArmOption, Prospect }
 import ./routes { waypoints_of }
 import ./view
@@ -68,6 +68,12 @@ pub fn refusal(den: Den, reason: Refusal) -> Text {
     :too_long(needed, limit) => "That takes {needed} squares, and this arm's length is {limit}."
     :too_bent(needed, limit) =>
       "That takes {needed.with_noun("bend", "bends")}, and this arm's limit is {limit}."
+    :too_long_to_swap(Misfit { holder, taker, needed, limit }) =>
+      "Arm {holder + 1}'s route takes {needed} squares, and arm {taker + 1}'s length is {limit}."
+    :too_bent_to_swap(Misfit { holder, taker, needed, limit }) => {
+      bends = needed.with_noun("bend", "bends")
+      "Arm {holder + 1}'s route takes {bends}, and arm {taker + 1}'s limit is {limit}."
+    }
   }
 }
 

@@ -40,7 +40,7 @@ tail -n 2 out | grep -q 'Every cluster is safe'
   awk 'BEGIN { for (i = 0; i < 2048; i++) print "swap", i % 8 + 1, int(i / 8) % 8 + 1 }'
 } | "$PROGRAM" --size large --den "$den" > out
 wins=$(grep -c '^Every cluster is safe' out)
-refusals=$(grep -c '^That takes ' out)
+refusals=$(grep -c "^Arm [1-8]'s route takes " out)
 [ $((wins + refusals)) = 2049 ] || { echo "swaps gave $wins wins and $refusals refusals"; exit 1; }
 
 # Input that can't be read, such as a folder, ends it with 1.
