@@ -74,6 +74,7 @@ For `reach` and for hints, here and below, a swap counts as taking something bac
 - `sit` seats her there and curls up every arm. `arm`, `grow`, `trim` and `lift` change just that arm. `undo` brings back the position before the last move that changed anything. Apart from these, only `swap` and `new` change the position.
 - `grow` does what `arm` would if you typed the arm's present squares and then the new ones. It takes nothing back. `trim` keeps the arm up to the square that you name, or all but its last square.
 - `swap` is accepted exactly when she is seated, the den has both arms, and each route is within its new arm's limits. Those two arms trade routes, and she and the others don't move. The arms cover the same squares as before, no cluster gains or loses an arm or its water, and one `undo` takes it all back.
+- A swap that is refused for a limit gets a true reason, about the two arms that you typed: one's route takes that much, the other has that limit, and the route exceeds it. Whichever you typed first, the lower-numbered arm's limits come first, and length comes before bends.
 - `reach` finds exactly the arms that can reach each neglected cluster, in rising order, and exactly which of them would have to smother eggs that have water now. For one arm, it finds exactly the squares that a legal `grow` would newly cover. If it finds no arm for a cluster, there is no win without taking something back.
 - `spots` finds exactly the spots with every cluster in reach, by column and then by row, and leaves out none that can win. For the stars, the game remembers exactly where she has sat in this den, even if you undo it.
 - `reach` and `spots` change nothing: not the position, what `undo` takes back, or the next hint.
@@ -82,7 +83,7 @@ For `reach` and for hints, here and below, a swap counts as taking something bac
 - Each arm that a hint tells you to lift is in the way, even once the others that it names are lifted. If you can win without taking anything back, you're never told to lift an arm or move her.
 - The squares that a hint gives for an arm lay the route that it found, which keeps every square that the arm has now.
 
-The proofs begin once a line has been read as a command, and they don't cover the reply. So for `reach`, `spots`, hints and safe eggs, working out the answer is proved, and showing it to you is only tested. They also don't show that a search finishes, or that the game never crashes.
+The proofs begin once a line has been read as a command, and they don't cover the reply. So for `reach`, `spots`, hints, safe eggs and a refused swap, working out the answer is proved, and showing it to you is only tested. They also don't show that a search finishes, or that the game never crashes.
 
 **Checked on every call**
 
@@ -96,4 +97,5 @@ If either check failed, the game would stop with an error.
 - That a size and a number always give the same den. 101 small, 31 medium and 13 large ones are pinned.
 - That rock never counts as water. The proofs keep her and her arms in the water, and rely on this to keep them off rock.
 - That `reach`, `spots` and hints show what was found for your present position, with the right marks, parentheses and stars. That `reach` and `spots` come quickly in large dens.
-- Reading what you type as a command, which refusal you get, the words of hints and refusals, the picture and its lists, the line that announces a win, and the exit codes.
+- That a refused swap's reply puts the right arms and numbers in the right places. It's compared with the table of arms, with arms laid at random in a den of each size.
+- Reading what you type as a command, which refusal the other commands give, the words of hints and refusals, the picture and its lists, the line that announces a win, and the exit codes.

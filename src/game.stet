@@ -164,6 +164,9 @@ fn Game.obey(edit self, command: Command) -> Reply {
   claim succeeds == is_allowed(old @layout, command)
   claim if succeeds { @has_obeyed(old self, command) }
   claim if fails { identical(self, old self) }
+  claim if command is :swap(first, second) and fails {
+    fails Refusal(reason) and reason.is_true_of_swap(@layout, first, second)
+  }
 
   :say(match command {
     :sit(corner) => @play(seated(@layout, corner))

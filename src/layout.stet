@@ -162,6 +162,7 @@ pub fn Layout.swap(edit self, first: Size, second: Size) {
   }
 
   claim if fails { identical(self, old self) }
+  claim if fails Refusal(reason) { reason.is_true_of_swap(self, first, second) }
   claim @covers_the_same_as(old self)
 
   spot = @spot else fail Refusal.not_seated
@@ -194,6 +195,35 @@ pub spec fn Layout.can_take_over(self, arm: Size, other: Size) -> Bool {
     and @den.arms.get(arm) is some(limits)
     and @routes.get(other) is some(route)
     and (route.is_empty() or is_legal(@den.value, spot, limits, route))
+}
+
+// What each refusal of a swap tells the player. Bends are only blamed if the length fits.
+pub spec fn Refusal.is_true_of_swap(self, layout: Layout, first: Size, second: Size) -> Bool {
+  match self {
+    :not_seated => layout.spot is none
+    :no_such_arm => max(first, second) >= layout.den.arms.size
+    :too_long_to_swap(misfit) => misfit.names_arms_of_swap(layout, first, second)
+      and layout.routes.get(misfit.holder) is some(route)
+      and layout.den.arms.get(misfit.taker) is some(arm)
+      and misfit.needed == route.size
+      and misfit.limit == arm.length
+      and misfit.needed > misfit.limit
+    :too_bent_to_swap(misfit) => misfit.names_arms_of_swap(layout, first, second)
+      and layout.spot is some(spot)
+      and layout.routes.get(misfit.holder) is some(route)
+      and layout.den.arms.get(misfit.taker) is some(arm)
+      and misfit.needed == range_list(1, route.size).count(at => turns_before(spot, route, at))
+      and misfit.limit == arm.bends
+      and misfit.needed > misfit.limit
+      and route.size <= arm.length
+    else => false
+  }
+}
+
+// Whichever is given first, the higher arm is only the taker if the lower one could take its route.
+spec fn Misfit.names_arms_of_swap(self, layout: Layout, first: Size, second: Size) -> Bool {
+  ((@holder, @taker) == (first, second) or (@holder, @taker) == (second, first))
+    and (@taker < @holder or layout.can_take_over(@holder, @taker))
 }
 
 // A new start from each spot where she fits.
