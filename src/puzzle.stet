@@ -33,8 +33,9 @@ pub fn Puzzle.new(size: DenSize, number: u32) -> Puzzle {
   Puzzle { size, number, solution: hardest }
 }
 
-// What makes a den dull, with the worst faults first.
-type Ease { has_no_trap: Bool, spare_arms: Int, good_spots: Int }
+// What makes a den dull, with the worst faults first. `arms_left_curled` only covers the first win
+// that the solver finds from each spot, so a den may have an arm to spare even if it's 0.
+type Ease { has_no_trap: Bool, arms_left_curled: Int, good_spots: Int }
 
 Ease is Ordered
 
@@ -43,7 +44,7 @@ fn ease(solution: Layout) -> Ease {
   wins = openings.filter_map(opening => solver.finish(opening))
   Ease {
     has_no_trap: not openings.any(opening => is_trap(opening)),
-    spare_arms: wins.map(win => win.curled_arms().size).max()
+    arms_left_curled: wins.map(win => win.curled_arms().size).max()
       else panic("the solver missed a solution"),
     good_spots: wins.size,
   }

@@ -1,8 +1,8 @@
 import ./view
 
-test "the dens that are picked need every arm, a careful spot and an eye on the water" {
+test "picked dens have a trap and at most two good spots, and the solver's own wins lay every arm" {
   rating = ease(Puzzle.new(each(DenSize.small, DenSize.medium), u32(each(0..10))).solution)
-  expect not rating.has_no_trap and rating.spare_arms == 0 and rating.good_spots <= 2
+  expect not rating.has_no_trap and rating.arms_left_curled == 0 and rating.good_spots <= 2
 }
 
 test "a number always gives the same den, and the next gives another" {
