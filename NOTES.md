@@ -22,7 +22,7 @@
 
 ## Other rules
 - Her spot is two squares by two. She may be moved, which curls up every arm.
-- Any part of an arm tends every cluster that it touches. An arm may be laid short or stay curled up, and a few dens can be won with an arm to spare.
+- Any part of an arm tends every cluster that it touches. An arm may be laid short or stay curled up, and many dens can be won with an arm to spare, including most large ones. README.md says how many.
 - Squares touch only along a side. Neither arms nor water go diagonally.
 - Rock, eggs, arms and the mother all stop water. Her body tends no eggs.
 - A move that smothers eggs is allowed, even one that covers the entrance.

@@ -33,6 +33,14 @@ Smothered (no fresh water): b2
 
 Arm 4 touches the eggs at b2, but it has cut off their water: `~` is fresh and `.` is stale. Lay it again with a bend, by `arm 4 c3 c2`. Then `arm 3 h6 g6` and `arm 2 i6 j6` win.
 
+A den may not need every arm, and a win with arms still curled up is fair. In small den 0, `sit c5`, `arm 2 b5 b2`, `arm 3 g5 g4` and `arm 4 d8 h8` win without arm 1.
+
+| Size | Dens with an arm to spare | Counted |
+|-|-|-|
+| small | about one in six | 158 of the first 1,000 |
+| medium | over a third | 104 of the first 300 |
+| large | over half | 58 of the first 100 |
+
 ## Letting the game count
 
 | Type | To |
@@ -94,6 +102,7 @@ If either check failed, the game would stop with an error.
 **Only tested**
 - That those checks pass, and that building a den or finding a hint finishes. Hints are compared with trying every arrangement in tiny dens, and followed to a win in real ones of each size.
 - That the spot and the water matter in the dens that are picked. Ten small and ten medium ones are tried.
+- How many dens have an arm to spare. slow/spare-arms.stet counts them, by solving each without one arm at a time.
 - That a size and a number always give the same den. 101 small, 31 medium and 13 large ones are pinned.
 - That rock never counts as water. The proofs keep her and her arms in the water, and rely on this to keep them off rock.
 - That `reach`, `spots` and hints show what was found for your present position, with the right marks, parentheses and stars. That `reach` and `spots` come quickly in large dens.

@@ -255,6 +255,13 @@ test "a den can be won a piece at a time" {
   expect game.status().ends_with(wording.victory)
 }
 
+test "a den may be won with an arm to spare" {
+  var game = small_den_after(0, ["sit c5", "arm 2 b5 b2", "arm 3 g5 g4"])
+  expect game.enter("arm 4 d8 h8").ends_with(wording.victory)
+  expect game.layout.curled_arms() == [0]
+  game.expect_refused_swap(1, 2, "Arm 2's route takes 4 squares, and arm 1's length is 3.")
+}
+
 test "grow is refused by the rules for the whole arm" {
   var game = small_3_after([])
   game.expect_no_change(each("grow 4 e3", "grow 5 e3"), "Pick her spot first, with sit.")
