@@ -597,6 +597,23 @@ test "spots stars where she has sat, even if that was undone, until the next new
   game.expect_no_change("spots", unstarred)
 }
 
+test "spots may list just the winning spot, and help warns of that" {
+  var game = small_den_after(2, [])
+  expect game.enter("spots") == "Spots with every cluster in reach: f3"
+  expect game.enter("help").contains(
+    "A listed spot may still not win.\nSometimes spots lists only one, which gives the answer away.\n"
+  )
+}
+
+test "new can't be undone, and help warns of that" {
+  var game = small_3_after(["sit h3", "arm 4 c3 c2"])
+  expect game.enter("new").starts_with("Den: small 4\n")
+  game.expect_no_change("undo", "There is no move to take back.")
+  expect game.enter("help").contains(
+    "\n  new           leave this game and go on to the next den (undo can't bring it back)\n"
+  )
+}
+
 test "a large den can be worked out with spots and reach" {
   var game = Game.new(Puzzle.new(:large, 7))
   expect game.enter("spots") == "Spots with every cluster in reach: f6 g6 h6 h7 h8 i7"
