@@ -614,6 +614,26 @@ test "new can't be undone, and help warns of that" {
   )
 }
 
+// Some of the moves in help don't fit this den, but it's proved that undo takes a move back.
+test "help warns of just the commands whose examples replace the position for good" {
+  start = small_3_after(["sit h3", "arm 2 h6", "arm 4 e3"])
+  var lasting = Set<Text>(), warned = Set<Text>()
+  for line in wording.help.lines() {
+    (example, some(meaning)) = line.trim().cut_text("  ") else continue
+    (verb, _) = example.cut(' ')
+    if meaning.contains("undo can't bring it back") { warned.add(verb) }
+
+    var game = copy start
+    _ = game.respond(example)
+    if verb == "undo" or game.layout == start.layout { continue }
+    _ = game.enter("undo")
+    if game.layout != start.layout { lasting.add(verb) }
+  }
+
+  expect warned == lasting
+  expect not lasting.is_empty()
+}
+
 test "a large den can be worked out with spots and reach" {
   var game = Game.new(Puzzle.new(:large, 7))
   expect game.enter("spots") == "Spots with every cluster in reach: f6 g6 h6 h7 h8 i7"
