@@ -6,7 +6,7 @@ A puzzle for the terminal. Pick a mother octopus's spot in a rocky den, then lay
     tmp/main                        # a small den, at random
     tmp/main --size large --den 7   # small, medium and large dens use 4, 6 and 8 arms
 
-It reads and prints whole lines, in UTF-8. Type `help` for the rules and all the commands.
+It reads and prints whole lines, in UTF-8. Type `help` for the rules and all the commands. `new` leaves your game and goes on to the next den, and `undo` can't bring it back.
 
 ## A first game
 
@@ -50,7 +50,7 @@ A den may not need every arm, and a win with arms still curled up is fair. In sm
 | `swap 1 4` | Make arms 1 and 4 trade routes. If one is curled up, it takes over the other's route, and the other curls up. |
 | `reach` | List the arms that can reach each neglected cluster. |
 | `reach 2` | Draw the den with `+` on each square that arm 2 could grow onto, whatever that does to the water. |
-| `spots` | List the spots from which every cluster is in reach, with all arms curled up. A `*` marks one where she has sat in this den. |
+| `spots` | List the spots from which every cluster is in reach, with all arms curled up. A `*` marks one where she has sat in this den. Sometimes it lists only one, which gives the answer away. |
 
 A swap is one move for `undo`. Each arm keeps its own limits, so the swap is refused if a route is too long or too bent for the arm that would take it. The reply names the arm that lies on that route, and then the one that can't take it:
 

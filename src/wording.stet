@@ -40,7 +40,7 @@ pub const help = """
     spots         list the spots from which every cluster is in reach
     hint          get a nudge, and ask again for the move itself
     solution      show the arrangement that the den was built around
-    new           go on to the next den
+    new           leave this game and go on to the next den (undo can't bring it back)
     new large 7   pick a size (small, medium or large), a number, or both
     quit          leave
 
@@ -49,6 +49,7 @@ pub const help = """
   fresh water now, and none means that you can't win without taking something back.
   For reach and for hints, a swap counts as taking something back.
   In spots, * marks one where she has sat in this den. A listed spot may still not win.
+  Sometimes spots lists only one, which gives the answer away.
   """
 
 pub fn refusal(den: Den, reason: Refusal) -> Text {
