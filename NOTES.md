@@ -1,8 +1,7 @@
 # Notes
 
 ## Open questions about the spec
-1. What should `swap` do when a route is too long or too bent for the arm that would take it? The ticket doesn't say. Trading anyway would break rule 2, and cutting the route short would break rule 12, so the whole swap is refused.
-2. Does a swap count as taking something back? A swap can rescue a position where `reach` says "none" or a hint says to lift an arm, and the ticket keeps those replies as they are. So in rules 6 and 9 it does count, and `help` says so. Hints never suggest a swap.
+None.
 
 ## Rules that must always hold
 1. My arms never cross or share a square, and never lie on rock, eggs or the mother.
@@ -31,8 +30,9 @@
 - Laying an arm that is already laid replaces its whole route.
 - `grow` does what `arm` would if given the arm's present squares and then those named, with the same replies and refusals.
 - `trim` refuses a square that isn't the arm's. With no square, it curls up an arm of one square and leaves a curled arm as it is.
-- `swap` is refused if either route would exceed its new arm's length or limit on bends. If both would, the refusal is about the route that the lower-numbered arm would take. A route that is both too long and too bent is refused for its length.
+- `swap` is refused whole if either route would exceed its new arm's length or limit on bends. If both would, the refusal is about the route that the lower-numbered arm would take. A route that is both too long and too bent is refused for its length.
 - `grow`, `trim` and `swap` are each one move, for `undo` and for hints.
+- A swap counts as taking something back, for `reach` and for hints (rules 6 and 9). Hints never suggest one.
 - `grow`, `trim`, `swap` and `reach` refuse a malformed line first, then any line before she is seated, and then an arm that the den lacks, whatever squares are named. Arm 0 is malformed, as it is for `lift`, and so is any word after `spots`.
 - A move that changes nothing, such as swapping an arm with itself or two curled arms, leaves nothing to undo.
 - A cluster that has neither an arm nor water is in both lists, and is drawn as smothered.
