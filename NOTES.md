@@ -1,27 +1,21 @@
 # Notes
 
-## Open questions about the spec
-None.
-
 ## Rules that must always hold
-1. My arms never cross or share a square, and never lie on rock, eggs or the mother.
-2. An arm is one unbroken line from her side, and never exceeds its length or its limit on bends.
+1. Whatever moves I make, my arms never cross or share a square, and never lie on rock, eggs or the mother.
+2. Each arm is always one unbroken line from her side, and never exceeds its length or its limit on bends.
 3. A move that keeps those rules is never refused, and one that is refused changes nothing.
 4. A cluster is safe exactly when an arm touches it and open water leads from it to the sea. I win exactly when all are safe.
 5. Every den that I am given can be solved.
 6. A hint never lies: if it says that an arm must use a passage, every way to finish has one arm on all of it. If it calls my spot or my position lost, it is, and what it suggests leads to a win.
-7. A move does just what I typed, and `undo` takes back just the last one.
+7. A move does just what I typed, and only `sit` moves her or an arm that I didn't name. One `undo` takes back the whole of the last move, and no more.
 8. A size and a number always give the same den, in later builds too.
 9. I can trust what is shown: `reach` names and marks exactly what my arms can reach, "none" means that I can't win without taking something back, and `spots` never leaves out a spot that can win.
-10. An arm that I grow or trim keeps every rule for arms, and no other arm moves.
-11. Asking `reach` or `spots` changes nothing: not my position, what `undo` takes back, or which hint comes next.
-12. After a swap my arms cover the same squares as before, so no cluster gains or loses an arm or its water. She and the other arms don't move.
-13. One `undo` takes back the whole swap.
-14. When a swap is refused for a limit, the reply is true of the two arms that it names: the first one's route takes that much, the second one has that limit, and the route exceeds it. The order in which I type them makes no difference.
+10. Asking `reach` or `spots` changes nothing: not my position, what `undo` takes back, or which hint comes next.
+11. After a swap my arms cover the same squares as before, so no cluster gains or loses an arm or its water. If a swap is refused for a limit, the reply is true of the two arms that it names: the first one's route takes that much, the second one has that limit, and the route exceeds it. The order in which I type them makes no difference.
 
 ## Other rules
-- Her spot is two squares by two. She may be moved, which curls up every arm.
-- Any part of an arm tends every cluster that it touches. An arm may be laid short or stay curled up, and many dens can be won with an arm to spare, including most large ones. README.md says how many.
+- Her spot is two squares by two.
+- Any part of an arm tends every cluster that it touches. An arm may be laid short.
 - Squares touch only along a side. Neither arms nor water go diagonally.
 - Rock, eggs, arms and the mother all stop water. Her body tends no eggs.
 - A move that smothers eggs is allowed, even one that covers the entrance.
@@ -29,18 +23,15 @@ None.
 - Squares of her body that are named before an arm has left it are skipped, and so is a square that is named twice running.
 - Laying an arm that is already laid replaces its whole route.
 - `grow` does what `arm` would if given the arm's present squares and then those named, with the same replies and refusals.
-- `trim` refuses a square that isn't the arm's. With no square, it curls up an arm of one square and leaves a curled arm as it is.
-- `swap` is refused whole if either route would exceed its new arm's length or limit on bends. If both would, the refusal is about the route that the lower-numbered arm would take. A route that is both too long and too bent is refused for its length.
-- `grow`, `trim` and `swap` are each one move, for `undo` and for hints.
-- A swap counts as taking something back, for `reach` and for hints (rules 6 and 9). Hints never suggest one.
+- `trim` refuses a square that isn't the arm's. With no square, it curls up an arm of one square and accepts a curled arm.
 - `grow`, `trim`, `swap` and `reach` refuse a malformed line first, then any line before she is seated, and then an arm that the den lacks, whatever squares are named. Arm 0 is malformed, as it is for `lift`, and so is any word after `spots`.
 - A move that changes nothing, such as swapping an arm with itself or two curled arms, leaves nothing to undo.
 - A cluster that has neither an arm nor water is in both lists, and is drawn as smothered.
 - Any safe arrangement wins, not just the one that the den was built around. Play may go on after a win.
-- To a hint, finishing from here means laying arms or making them longer, with nothing taken back or swapped. It names at most three squares of a passage. A second hint, with no move between, gives the move, as the arm's whole route.
-- An arm can reach a cluster if some legal `grow` of that arm alone would touch it. `reach` puts the arm in parentheses if each such `grow` would smother some cluster, even that one, that has fresh water now.
-- `reach 2` marks each square that a legal `grow` would newly cover, even the entrance, whatever that does to the water. It never adds the line that announces a win.
-- `spots` lists, by column and then by row, each spot from which some curled arm can reach each cluster. A star stays when the `sit` is undone, and `new` clears the stars, even for the same den.
+- To a hint, finishing from here means laying arms or making them longer, so it never suggests a swap. It names at most three squares of a passage. A second hint, with no move between, gives the move, as the arm's whole route.
+- `reach` puts an arm in parentheses even if the only cluster that it would smother is the one that it reaches.
+- `reach 2` marks the entrance like any other square, and never adds the line that announces a win.
+- `new` clears the stars in `spots`, even for the same den.
 - `solution` shows an arrangement, and leaves the player's own as it is.
-- `new` keeps the size and takes the next number unless it's told otherwise. It acts at once and can't be undone. Nothing is saved.
+- `new` keeps the size and takes the next number unless it's told otherwise. It acts at once, and nothing is saved.
 - The program exits with 0 after `quit` or the end of its input, 1 if the input can't be read, 2 for a wrong option, and 101 if the output can't be written.
