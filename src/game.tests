@@ -5,15 +5,32 @@ import ./fixtures { cove, layout_of, squares }
 import ./routes { all_routes }
 import ./water
 
+fn small_den_after(number: u32, lines: [Str]) -> Game {
+  var game = Game.new(Puzzle.new(:small, number))
+  game.enter_all(lines)
+  game
+}
+
+fn small_3_after(lines: [Str]) -> Game { small_den_after(3, lines) }
+
 fn Game.enter(edit self, line: Str) -> Text {
   :say(text) = @respond(line) else panic("no reply")
   text
 }
 
+fn Game.enter_all(edit self, lines: [Str]) {
+  for line in lines { _ = @enter(line) }
+}
+
+// The command that seats her on the spot that the den was built around.
+fn Game.winning_sit(self) -> Text {
+  spot = @puzzle.solution.spot else panic("she isn't seated")
+  "sit {spot.corner}"
+}
+
 // The commands that lay the arrangement that the den was built around.
 fn Game.winning_moves(self) -> List<Text> {
-  spot = @puzzle.solution.spot else panic("she isn't seated")
-  var moves: List<Text> = ["sit {spot.corner}"]
+  var moves: List<Text> = [@winning_sit()]
   for arm, route in @puzzle.solution.routes { moves.push("arm {arm + 1} {view.names(route)}") }
   moves
 }
@@ -33,9 +50,9 @@ test "a den can be played to the end, and taken back move by move" {
 }
 
 test "mistakes and questions leave the game as it was" {
-  var game = Game.new(Puzzle.new(:small, 1))
+  var game = small_den_after(1, [])
   expect game.enter("arm 1 b2") == "Pick her spot first, with sit."
-  _ = game.enter(game.winning_moves()[0])
+  _ = game.enter(game.winning_sit())
   before = game
   (line, reply) = each(
     ("sit a1", "She needs 2x2"),
@@ -58,10 +75,10 @@ test "an arm that never leaves her body is refused" {
 }
 
 test "new keeps the size and counts on, unless it's told otherwise" {
-  var game = Game.new(Puzzle.new(:small, 4294967295))
+  var game = small_den_after(4294967295, [])
   expect game.enter("new").starts_with("Den: small 0\n")
   expect game.enter("new medium").starts_with("Den: medium 1\n")
-  _ = game.enter(game.winning_moves()[0])
+  _ = game.enter(game.winning_sit())
   _ = game.enter("new 40")
   expect game == Game.new(Puzzle.new(:medium, 40))
 }
@@ -79,8 +96,8 @@ type Typed =
   | noise(Text)
 
 test "nothing that is typed crashes the game" (lines: List<Typed>) {
-  var game = Game.new(Puzzle.new(:small, 1))
-  _ = game.enter(game.winning_moves()[0])
+  var game = small_den_after(1, [])
+  _ = game.enter(game.winning_sit())
   for line in lines {
     _ = game.respond(match line {
       :sit(square) => "sit {square}"
@@ -111,6 +128,16 @@ fn Game.follow_hints(edit self) {
   }
 }
 
+// Asks for both hints and then enters the line, after which the next hint has to be a nudge.
+fn Game.expect_hints_to_restart(edit self, line: Str) {
+  expect not @enter("hint").contains("Try: ")
+  expect @enter("hint").contains("Try: ")
+  _ = @enter(line)
+  var later = copy self
+  nudge = later.enter("hint")
+  expect nudge.ends_with("Type hint again for the move.") and not nudge.contains("Try: ")
+}
+
 fn Game.lay_at_random(edit self, arm: Size, edit rng: random.Rng) {
   spot = @layout.spot else panic("she isn't seated")
   open = Area.of(@layout.den.squares().filter(square => water.is_open(@layout, square)))
@@ -139,7 +166,7 @@ test "following the hints wins a large den, with several arms laid at random" {
   var rng = random.new(1)
   for _ in 0..12 {
     var game = copy fresh
-    _ = game.enter(game.winning_moves()[0])
+    _ = game.enter(game.winning_sit())
     for arm in 0..game.layout.routes.size {
       if rng.chance(0.5) { game.lay_at_random(arm, edit rng) }
     }
@@ -148,12 +175,17 @@ test "following the hints wins a large den, with several arms laid at random" {
   }
 }
 
-test "after a move or an undo, the next hint is only a nudge again" {
-  var game = Game.new(Puzzle.new(:small, 1))
-  for line in [game.winning_moves()[0], "undo", "new"] {
-    expect not game.enter("hint").contains("Try: ")
-    expect game.enter("hint").contains("Try: ")
-    _ = game.enter(line)
+test "after a move, an undo or new, the next hint is only a nudge again" {
+  var game = small_den_after(1, [])
+  for line in [game.winning_sit(), "undo", "new"] { game.expect_hints_to_restart(line) }
+  for (laid, line) in [
+    ("arm 4 f3", "grow 4 e3"),
+    ("arm 4 f3", "trim 4"),
+    ("arm 4 f3", "trim 4 g3"),
+    ("arm 1 e3", "swap 1 4"),
+  ] {
+    game = small_3_after(["sit h3", laid])
+    game.expect_hints_to_restart(line)
   }
 }
 
@@ -172,14 +204,13 @@ test "what the hints say before she sits, on a bad spot and in a lost position" 
     ),
   )
 
-  var game = Game.new(Puzzle.new(:small, 3))
-  for move in moves.lines() { _ = game.enter(move) }
+  var game = small_3_after(moves.lines())
   expect game.enter("hint") == "{clue}\nType hint again for the move."
   expect game.enter("hint") == answer
 }
 
 test "both hints put stars on the passage, and nowhere else" {
-  var game = Game.new(Puzzle.new(:small, 3))
+  var game = small_3_after([])
   starred = game.enter("sit h3").replace(" 3 ███ ~  ~  ~  ~  ~ ", " 3 ███ ~  ~ *********")
   expect game.enter("hint") == """
     {starred}
@@ -190,34 +221,24 @@ test "both hints put stars on the passage, and nowhere else" {
 }
 
 test "squares that two arms can share out between them aren't hinted as one passage" {
-  var game = Game.new(Puzzle.new(:small, 105))
-  _ = game.enter("sit g4")
+  var game = small_den_after(105, ["sit g4"])
   :passage(passage, _) = hints.suggest(game.layout) else panic("no passage was hinted")
 
   // Every win covers f5, e5 and e6, but in this one arm 1 ends on e5 and arm 4 goes by on e6.
-  for move in ["arm 1 e5", "arm 2 h2 i2", "arm 3 g2 e2", "arm 4 g6 e6 e7"] { _ = game.enter(move) }
+  game.enter_all(["arm 1 e5", "arm 2 h2 i2", "arm 3 g2 e2", "arm 4 g6 e6 e7"])
   expect game.status().ends_with(wording.victory)
   expect game.layout.routes.any(route => passage.all(square => route.has(square)))
 }
 
 test "an arm that is laid to the end of the stars is taken on from there, and not called lost" {
-  var game = Game.new(Puzzle.new(:small, 3))
-  _ = game.enter("sit h3")
+  var game = small_3_after(["sit h3"])
   expect game.enter("hint").contains("an arm must use the passage at f3 e3 d3 ")
   _ = game.enter("arm 4 d3")
   expect game.enter("hint").contains("an arm must use the passage at i5 i6 j6 ")
-  for move in ["arm 2 i6 j6", "arm 3 h6 g6", "arm 1 e4"] { _ = game.enter(move) }
+  game.enter_all(["arm 2 i6 j6", "arm 3 h6 g6", "arm 1 e4"])
   expect game.enter("hint").contains("an arm must use the passage at c3 c2 ")
   expect game.enter("hint").ends_with("Try: arm 4 c3 c2")
 }
-
-fn small_den_after(number: u32, lines: [Str]) -> Game {
-  var game = Game.new(Puzzle.new(:small, number))
-  for line in lines { _ = game.enter(line) }
-  game
-}
-
-fn small_3_after(lines: [Str]) -> Game { small_den_after(3, lines) }
 
 // Each line has to have the same reply and the same effect as the one that is paired with it.
 fn Game.expect_same(edit self, pairs: [(Str, Str)]) {
@@ -259,6 +280,10 @@ test "a den may be won with an arm to spare" {
   var game = small_den_after(0, ["sit c5", "arm 2 b5 b2", "arm 3 g5 g4"])
   expect game.enter("arm 4 d8 h8").ends_with(wording.victory)
   expect game.layout.curled_arms() == [0]
+}
+
+test "an arm that a win leaves spare still can't take a route that is too long for it" {
+  var game = small_den_after(0, ["sit c5", "arm 2 b5 b2", "arm 3 g5 g4", "arm 4 d8 h8"])
   game.expect_refused_swap(1, 2, "Arm 2's route takes 4 squares, and arm 1's length is 3.")
 }
 
@@ -273,7 +298,7 @@ test "grow is refused by the rules for the whole arm" {
     "c3 isn't straight on from e2. Name each square where the arm bends.",
   )
 
-  for line in ["arm 1 f4", "arm 2 h6", "arm 3 i7"] { _ = game.enter(line) }
+  game.enter_all(["arm 1 f4", "arm 2 h6", "arm 3 i7"])
   game.expect_no_change("grow 2 f6", "There are eggs on f6. Lay the arm beside them.")
   game.expect_no_change("grow 3 h7", "That takes 4 squares, and this arm's length is 3.")
   game.expect_no_change("grow 2 i6", "Arm 3 already lies on i6.")
@@ -315,15 +340,10 @@ test "trim needs her seated, an arm of the den, and a square of that arm" {
   game.expect_no_change("trim 4 h3", "Arm 4 doesn't lie on h3.")
 }
 
-test "after a grow or a trim, the next hint is only a nudge again" {
-  var game = small_3_after(["sit h3", "arm 4 f3", "hint"])
-  _ = game.enter(each("grow 4 e3", "trim 4", "trim 4 g3"))
-  expect game.enter("hint").ends_with("Type hint again for the move.")
-}
-
-// A swap has to end on the screen and the position that laying the arms that way would.
+// A swap has to end on the screen and the position that the moves give in a new game of this den.
 fn Game.expect_swap(edit self, line: Str, moves: [Str]) {
-  laid_by_hand = small_3_after(moves)
+  var laid_by_hand = Game.new(@puzzle)
+  laid_by_hand.enter_all(moves)
   expect @enter(line) == laid_by_hand.status()
   expect @layout == laid_by_hand.layout
 }
@@ -333,7 +353,7 @@ test "a swap can free the arm that a cluster needs, and announces a win" {
   expect game.enter("reach") == "b2: none\nc4: none\nf6: 2 3 (4)\nj7: 2 3"
   game.expect_swap(each("swap 1 4", "swap 4 1"), ["sit h3", "arm 4 e3", "arm 1 e4"])
   expect game.enter("reach") == "b2: 4\nc4: 4\nf6: 2 3\nj7: 2 3"
-  for move in ["grow 4 c3 c2", "arm 3 h6 g6", "arm 2 i6 j6"] { _ = game.enter(move) }
+  game.enter_all(["grow 4 c3 c2", "arm 3 h6 g6", "arm 2 i6 j6"])
   game.expect_swap("swap 3 2", ["sit h3", "arm 4 c3 c2", "arm 1 e4", "arm 2 h6 g6", "arm 3 i6 j6"])
   expect game.status().ends_with(wording.victory)
 }
@@ -352,11 +372,6 @@ test "swapping an arm with itself, or two curled arms, changes nothing" {
   var game = small_3_after(["sit h3", "arm 2 h6", "hint"])
   game.expect_no_change(each("swap 2 2", "swap 1 3", "swap 1 1"), game.status())
   expect game.enter("undo") == small_3_after(["sit h3"]).status()
-}
-
-test "after a swap, the next hint is only a nudge again" {
-  var game = small_3_after(["sit h3", "arm 1 e3", "hint", "swap 1 4"])
-  expect game.enter("hint").ends_with("Type hint again for the move.")
 }
 
 test "swap refuses a malformed line, then any before she sits, then an arm that the den lacks" {
@@ -450,7 +465,7 @@ test "with arms laid at random, each refused swap is true of the table that the 
   var kinds = Set<(Bool, Bool)>()
   arms = game.layout.routes.size
   for _ in 0..20 {
-    _ = game.enter(game.winning_moves()[0])
+    _ = game.enter(game.winning_sit())
     for arm in 0..arms {
       if rng.chance(0.8) { game.lay_at_random(arm, edit rng) }
     }
@@ -589,9 +604,9 @@ test "spots stars where she has sat, even if that was undone, until the next new
   game.expect_no_change("spots", unstarred)
   _ = game.enter("solution")
   game.expect_no_change("spots", unstarred)
-  for line in ["sit d5", "sit g6", "sit h3", "arm 4 b3", "hint"] { _ = game.enter(line) }
+  game.enter_all(["sit d5", "sit g6", "sit h3", "arm 4 b3", "hint"])
   game.expect_no_change("spots", starred)
-  for line in ["undo", "undo", "sit c4"] { _ = game.enter(line) }
+  game.enter_all(["undo", "undo", "sit c4"])
   game.expect_no_change("spots", starred)
   _ = game.enter("new 3")
   game.expect_no_change("spots", unstarred)
