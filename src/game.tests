@@ -1,3 +1,4 @@
+// The helpers for playing a game by typing lines. The tests that use them are in play/.
 import random
 import ./area { Area }
 import ./builder { DenSize }
@@ -5,38 +6,79 @@ import ./fixtures { cove, layout_of, squares }
 import ./routes { all_routes }
 import ./water
 
-fn small_den_after(number: u32, lines: [Str]) -> Game {
-  var game = Game.new(Puzzle.new(:small, number))
+// Wraps a Game, since other tests couldn't see methods that were added to Game itself.
+pub type TestGame { game: Game }
+
+pub fn TestGame.new(size: DenSize, number: u32) -> TestGame {
+  TestGame.of(Puzzle.new(size, number))
+}
+
+pub fn TestGame.of(take puzzle: Puzzle) -> TestGame { TestGame { game: Game.new(puzzle) } }
+
+pub fn small_den_after(number: u32, lines: [Str]) -> TestGame {
+  var game = TestGame.new(:small, number)
   game.enter_all(lines)
   game
 }
 
-fn small_3_after(lines: [Str]) -> Game { small_den_after(3, lines) }
+pub fn small_3_after(lines: [Str]) -> TestGame { small_den_after(3, lines) }
 
-fn Game.enter(edit self, line: Str) -> Text {
+pub fn TestGame.puzzle(self) -> Puzzle { @game.puzzle }
+
+pub fn TestGame.layout(self) -> Layout { @game.layout }
+
+pub fn TestGame.status(self) -> Text { @game.status() }
+
+pub fn TestGame.respond(edit self, line: Str) -> Reply { @game.respond(line) }
+
+pub fn TestGame.enter(edit self, line: Str) -> Text {
   :say(text) = @respond(line) else panic("no reply")
   text
 }
 
-fn Game.enter_all(edit self, lines: [Str]) {
+pub fn TestGame.enter_all(edit self, lines: [Str]) {
   for line in lines { _ = @enter(line) }
 }
 
 // The command that seats her on the spot that the den was built around.
-fn Game.winning_sit(self) -> Text {
-  spot = @puzzle.solution.spot else panic("she isn't seated")
+pub fn TestGame.winning_sit(self) -> Text {
+  spot = @game.puzzle.solution.spot else panic("she isn't seated")
   "sit {spot.corner}"
 }
 
 // The commands that lay the arrangement that the den was built around.
-fn Game.winning_moves(self) -> List<Text> {
+pub fn TestGame.winning_moves(self) -> List<Text> {
   var moves: List<Text> = [@winning_sit()]
-  for arm, route in @puzzle.solution.routes { moves.push("arm {arm + 1} {view.names(route)}") }
+  for arm, route in @game.puzzle.solution.routes { moves.push("arm {arm + 1} {view.names(route)}") }
   moves
 }
 
+pub fn TestGame.lay_at_random(edit self, arm: Size, edit rng: random.Rng) {
+  layout = @layout()
+  spot = layout.spot else panic("she isn't seated")
+  open = Area.of(layout.den.squares().filter(square => water.is_open(layout, square)))
+  if rng.choice(all_routes(spot, open, [layout.den.arms[arm]])) is some(route) {
+    expect @enter("arm {arm + 1} {view.names(route)}").contains("Safe: ")
+  }
+}
+
+// Each line has to have the same reply and the same effect as the one that is paired with it.
+pub fn TestGame.expect_same(edit self, pairs: [(Str, Str)]) {
+  for (line, equivalent) in pairs {
+    var other = copy self
+    expect @enter(line) == other.enter(equivalent)
+    expect self == other
+  }
+}
+
+pub fn TestGame.expect_no_change(edit self, line: Str, reply: Str) {
+  before = copy self
+  expect @enter(line) == reply
+  expect self == before
+}
+
 test "a den can be played to the end, and taken back move by move" {
-  var game = Game.new(Puzzle.new(each(DenSize.all), 1))
+  var game = TestGame.new(each(DenSize.all), 1)
   var screens: List<Text> = [game.status()]
   for move in game.winning_moves() {
     screens.push(game.enter(move))
@@ -80,7 +122,7 @@ test "new keeps the size and counts on, unless it's told otherwise" {
   expect game.enter("new medium").starts_with("Den: medium 1\n")
   _ = game.enter(game.winning_sit())
   _ = game.enter("new 40")
-  expect game == Game.new(Puzzle.new(:medium, 40))
+  expect game == TestGame.new(:medium, 40)
 }
 
 type Typed =
@@ -116,7 +158,7 @@ test "nothing that is typed crashes the game" (lines: List<Typed>) {
   }
 }
 
-fn Game.follow_hints(edit self) {
+fn TestGame.follow_hints(edit self) {
   var moves = 0
   while @enter("hint") != wording.victory {
     for line in @enter("hint").lines() {
@@ -124,12 +166,12 @@ fn Game.follow_hints(edit self) {
     }
 
     moves += 1
-    expect moves <= @layout.routes.size + 1
+    expect moves <= @layout().routes.size + 1
   }
 }
 
 // Asks for both hints and then enters the line, after which the next hint has to be a nudge.
-fn Game.expect_hints_to_restart(edit self, line: Str) {
+fn TestGame.expect_hints_to_restart(edit self, line: Str) {
   expect not @enter("hint").contains("Try: ")
   expect @enter("hint").contains("Try: ")
   _ = @enter(line)
@@ -138,18 +180,10 @@ fn Game.expect_hints_to_restart(edit self, line: Str) {
   expect nudge.ends_with("Type hint again for the move.") and not nudge.contains("Try: ")
 }
 
-fn Game.lay_at_random(edit self, arm: Size, edit rng: random.Rng) {
-  spot = @layout.spot else panic("she isn't seated")
-  open = Area.of(@layout.den.squares().filter(square => water.is_open(@layout, square)))
-  if rng.choice(all_routes(spot, open, [@layout.den.arms[arm]])) is some(route) {
-    expect @enter("arm {arm + 1} {view.names(route)}").contains("Safe: ")
-  }
-}
-
 test "following the hints wins, from no spot or any, with an arm laid anyhow" {
-  fresh = Game.new(Puzzle.new(each(DenSize.small, DenSize.medium), u32(each(0..2))))
-  var starts: List<Game> = [fresh]
-  for spot in fresh.layout.den.spots() {
+  fresh = TestGame.new(each(DenSize.small, DenSize.medium), u32(each(0..2)))
+  var starts: List<TestGame> = [fresh]
+  for spot in fresh.layout().den.spots() {
     var game = copy fresh
     _ = game.enter("sit {spot.corner}")
     for side in spot.corner.neighbors() { _ = game.enter("arm 4 {side}") }
@@ -162,12 +196,12 @@ test "following the hints wins, from no spot or any, with an arm laid anyhow" {
 // The claims on hints say nothing of a search that panics or never ends.
 test "following the hints wins a large den, with several arms laid at random" {
   set_time_limit(120s)
-  fresh = Game.new(Puzzle.new(:large, 7))
+  fresh = TestGame.new(:large, 7)
   var rng = random.new(1)
   for _ in 0..12 {
     var game = copy fresh
     _ = game.enter(game.winning_sit())
-    for arm in 0..game.layout.routes.size {
+    for arm in 0..game.layout().routes.size {
       if rng.chance(0.5) { game.lay_at_random(arm, edit rng) }
     }
 
@@ -222,12 +256,12 @@ test "both hints put stars on the passage, and nowhere else" {
 
 test "squares that two arms can share out between them aren't hinted as one passage" {
   var game = small_den_after(105, ["sit g4"])
-  :passage(passage, _) = hints.suggest(game.layout) else panic("no passage was hinted")
+  :passage(passage, _) = hints.suggest(game.layout()) else panic("no passage was hinted")
 
   // Every win covers f5, e5 and e6, but in this one arm 1 ends on e5 and arm 4 goes by on e6.
   game.enter_all(["arm 1 e5", "arm 2 h2 i2", "arm 3 g2 e2", "arm 4 g6 e6 e7"])
   expect game.status().ends_with(wording.victory)
-  expect game.layout.routes.any(route => passage.all(square => route.has(square)))
+  expect game.layout().routes.any(route => passage.all(square => route.has(square)))
 }
 
 test "an arm that is laid to the end of the stars is taken on from there, and not called lost" {
@@ -238,21 +272,6 @@ test "an arm that is laid to the end of the stars is taken on from there, and no
   game.enter_all(["arm 2 i6 j6", "arm 3 h6 g6", "arm 1 e4"])
   expect game.enter("hint").contains("an arm must use the passage at c3 c2 ")
   expect game.enter("hint").ends_with("Try: arm 4 c3 c2")
-}
-
-// Each line has to have the same reply and the same effect as the one that is paired with it.
-fn Game.expect_same(edit self, pairs: [(Str, Str)]) {
-  for (line, equivalent) in pairs {
-    var other = copy self
-    expect @enter(line) == other.enter(equivalent)
-    expect self == other
-  }
-}
-
-fn Game.expect_no_change(edit self, line: Str, reply: Str) {
-  before = copy self
-  expect @enter(line) == reply
-  expect self == before
 }
 
 test "a den can be won a piece at a time" {
@@ -279,7 +298,7 @@ test "a den can be won a piece at a time" {
 test "a den may be won with an arm to spare" {
   var game = small_den_after(0, ["sit c5", "arm 2 b5 b2", "arm 3 g5 g4"])
   expect game.enter("arm 4 d8 h8").ends_with(wording.victory)
-  expect game.layout.curled_arms() == [0]
+  expect game.layout().curled_arms() == [0]
 }
 
 test "an arm that a win leaves spare still can't take a route that is too long for it" {
@@ -309,7 +328,7 @@ test "grow is refused by the rules for the whole arm" {
 test "grow to any square does what arm does with the present squares first" {
   present = each("", "g3", "g3 f3 e3", "g3 f3 e3 e2")
   start = small_3_after(["sit h3", "arm 1 e4", "arm 4 {present}", "hint"])
-  for square in start.layout.den.squares() {
+  for square in start.layout().den.squares() {
     var game = copy start
     game.expect_same([("grow 4 {square}", "arm 4 {present} {square}")])
   }
@@ -341,11 +360,11 @@ test "trim needs her seated, an arm of the den, and a square of that arm" {
 }
 
 // A swap has to end on the screen and the position that the moves give in a new game of this den.
-fn Game.expect_swap(edit self, line: Str, moves: [Str]) {
-  var laid_by_hand = Game.new(@puzzle)
+fn TestGame.expect_swap(edit self, line: Str, moves: [Str]) {
+  var laid_by_hand = TestGame.of(@puzzle())
   laid_by_hand.enter_all(moves)
   expect @enter(line) == laid_by_hand.status()
-  expect @layout == laid_by_hand.layout
+  expect @layout() == laid_by_hand.layout()
 }
 
 test "a swap can free the arm that a cluster needs, and announces a win" {
@@ -394,7 +413,7 @@ test "swap refuses a malformed line, then any before she sits, then an arm that 
   expect game.enter("undo") == small_3_after(["sit h3"]).status()
 }
 
-fn Game.expect_refused_swap(edit self, first: Int, second: Int, reply: Str) {
+fn TestGame.expect_refused_swap(edit self, first: Int, second: Int, reply: Str) {
   @expect_no_change("swap {first} {second}", reply)
   @expect_no_change("swap {second} {first}", reply)
 }
@@ -460,10 +479,10 @@ fn shown_misfits(screen: Str, holder: Int, taker: Int) -> List<Text> {
 test "with arms laid at random, each refused swap is true of the table that the player sees" {
   // In these dens a shorter arm has more bends than a longer one, so both routes can fail to fit.
   (size, number) = each((DenSize.small, 0), (DenSize.medium, 0), (DenSize.large, 2))
-  var game = Game.new(Puzzle.new(size, u32(number)))
+  var game = TestGame.new(size, u32(number))
   var rng = random.new(1)
   var kinds = Set<(Bool, Bool)>()
-  arms = game.layout.routes.size
+  arms = game.layout().routes.size
   for _ in 0..20 {
     _ = game.enter(game.winning_sit())
     for arm in 0..arms {
@@ -487,7 +506,7 @@ test "with arms laid at random, each refused swap is true of the table that the 
 }
 
 test "in a large den, a swapped route goes on by its new arm's limits" {
-  var game = Game.new(Puzzle.new(:large, 7))
+  var game = TestGame.new(:large, 7)
   _ = game.enter("sit h6")
   before = game.enter("arm 8 f6")
   after = game.enter("swap 8 1")
@@ -612,45 +631,8 @@ test "spots stars where she has sat, even if that was undone, until the next new
   game.expect_no_change("spots", unstarred)
 }
 
-test "spots may list just the winning spot, and help warns of that" {
-  var game = small_den_after(2, [])
-  expect game.enter("spots") == "Spots with every cluster in reach: f3"
-  expect game.enter("help").contains(
-    "A listed spot may still not win.\nSometimes spots lists only one, which gives the answer away.\n"
-  )
-}
-
-test "new can't be undone, and help warns of that" {
-  var game = small_3_after(["sit h3", "arm 4 c3 c2"])
-  expect game.enter("new").starts_with("Den: small 4\n")
-  game.expect_no_change("undo", "There is no move to take back.")
-  expect game.enter("help").contains(
-    "\n  new           leave this game and go on to the next den (undo can't bring it back)\n"
-  )
-}
-
-// Some of the moves in help don't fit this den, but it's proved that undo takes a move back.
-test "help warns of just the commands whose examples replace the position for good" {
-  start = small_3_after(["sit h3", "arm 2 h6", "arm 4 e3"])
-  var lasting = Set<Text>(), warned = Set<Text>()
-  for line in wording.help.lines() {
-    (example, some(meaning)) = line.trim().cut_text("  ") else continue
-    (verb, _) = example.cut(' ')
-    if meaning.contains("undo can't bring it back") { warned.add(verb) }
-
-    var game = copy start
-    _ = game.respond(example)
-    if verb == "undo" or game.layout == start.layout { continue }
-    _ = game.enter("undo")
-    if game.layout != start.layout { lasting.add(verb) }
-  }
-
-  expect warned == lasting
-  expect not lasting.is_empty()
-}
-
 test "a large den can be worked out with spots and reach" {
-  var game = Game.new(Puzzle.new(:large, 7))
+  var game = TestGame.new(:large, 7)
   expect game.enter("spots") == "Spots with every cluster in reach: f6 g6 h6 h7 h8 i7"
   _ = game.enter("sit h6")
   expect game.enter("reach") == """
