@@ -6,10 +6,11 @@ import ./hints
 import ./layout { Layout, Refusal }
 import ./puzzle { Puzzle }
 import ./reach
-import ./routes {
-  NotInLine, are_in_line, can_cut_back, keeps_its_start, meant_route, names_itself, route_through,
-}
+import ./routes { can_stop_short }
 import ./view
+import ./waypoints {
+  NotInLine, are_in_line, keeps_its_start, meant_route, names_itself, route_through,
+}
 import ./wording
 
 pub type Game {
@@ -223,6 +224,15 @@ fn trimmed(take layout: Layout, arm: Size, tip: Square?) -> Layout {
   proof if size > 0 { can_cut_back(layout, arm, size) }
   if size == 0 { layout.lift(arm) } else { layout.lay(arm, laid[..size]) }
   layout
+}
+
+proof fn can_cut_back(layout: Layout, arm: Int, size: Int) {
+  require 0 <= arm < layout.routes.size, 1 <= size <= layout.routes[arm].size
+  claim layout.can_lay(arm, layout.routes[arm][..size])
+
+  if layout.spot is some(spot) {
+    can_stop_short(layout.den.arms[arm], spot, layout.routes[arm][..size], layout.routes[arm])
+  }
 }
 
 fn lifted(take layout: Layout, arm: Size) -> Layout {

@@ -4,8 +4,8 @@ import ./grid { Spot }
 import ./hints { Hint }
 import ./layout { Layout, Misfit, Refusal }
 import ./reach { ArmOption, Prospect }
-import ./routes { waypoints_of }
 import ./view
+import ./waypoints { waypoints_of }
 
 pub const welcome = """
   AN ARM FOR EVERY EGG

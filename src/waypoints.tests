@@ -1,4 +1,7 @@
+import ./area { Area }
 import ./fixtures { cove, spot_at, squares }
+import ./layout { count_bends }
+import ./routes { all_routes }
 
 test "a route can be given by its bends, by every square, or from her body" {
   waypoints = squares(each("f2 f4", "d2 e2 f2 f3 f4", "c2 f2 f2 f4"))
