@@ -4,13 +4,11 @@ import ./eggs
 import ./grid { Spot, Square }
 import ./hints
 import ./layout { Layout, Refusal }
+import ./moves
 import ./puzzle { Puzzle }
 import ./reach
-import ./routes { can_stop_short }
 import ./view
-import ./waypoints {
-  NotInLine, are_in_line, keeps_its_start, meant_route, names_itself, route_through,
-}
+import ./waypoints { NotInLine, can_trace, meant_route }
 import ./wording
 
 pub type Game {
@@ -71,24 +69,6 @@ spec fn is_allowed(layout: Layout, command: Command) -> Bool {
     :reach(some(arm)) => layout.spot is not none and arm < layout.den.arms.size
     :undo | :look | :spots | :hint | :solution | :new(_, _) | :help | :quit => true
   }
-}
-
-spec fn can_trace(layout: Layout, arm: Size, waypoints: [Square]) -> Bool {
-  layout.spot is some(spot)
-    and are_in_line(spot, waypoints)
-    and layout.can_lay(arm, meant_route(spot, waypoints))
-}
-
-// Each route that `reach` counts on is a legal `grow`: the one that names all of its new squares.
-pub proof fn every_growth_can_be_typed(layout: Layout, arm: Size, route: [Square]) {
-  require reach.is_growth(layout, arm, route)
-
-  spec laid = layout.routes[arm]
-  spec rest = route[laid.size..]
-  claim can_trace(layout, arm, laid + rest)
-  claim layout.spot is some(spot) and meant_route(spot, laid + rest) == route
-
-  if layout.spot is some(spot) { names_itself(spot, route) }
 }
 
 // What each command does to the game as it `was`.
@@ -170,12 +150,12 @@ fn Game.obey(edit self, command: Command) -> Reply {
   }
 
   :say(match command {
-    :sit(corner) => @play(seated(@layout, corner))
-    :lay(arm, waypoints) => @play(traced(@layout, arm, waypoints))
-    :grow(arm, waypoints) => @play(grown(@layout, arm, waypoints))
-    :trim(arm, tip) => @play(trimmed(@layout, arm, tip))
-    :lift(arm) => @play(lifted(@layout, arm))
-    :swap(first, second) => @play(swapped(@layout, first, second))
+    :sit(corner) => @play(moves.seated(@layout, corner))
+    :lay(arm, waypoints) => @play(moves.traced(@layout, arm, waypoints))
+    :grow(arm, waypoints) => @play(moves.grown(@layout, arm, waypoints))
+    :trim(arm, tip) => @play(moves.trimmed(@layout, arm, tip))
+    :lift(arm) => @play(moves.lifted(@layout, arm))
+    :swap(first, second) => @play(moves.swapped(@layout, first, second))
     :undo => @undo()
     :look => @look()
     :reach(none) => @list_reach()
@@ -192,63 +172,6 @@ fn Game.obey(edit self, command: Command) -> Reply {
     :help => "{wording.help}\n\n{view.legend}"
     :quit => return :quit
   })
-}
-
-fn seated(take layout: Layout, corner: Square) -> Layout {
-  layout.sit(Spot.at(corner) else fail Refusal.no_room)
-  layout
-}
-
-fn traced(take layout: Layout, arm: Size, waypoints: [Square]) -> Layout {
-  route = route_through(layout.spot else fail Refusal.not_seated, waypoints)
-  if route.is_empty() { fail Refusal.under_mother(waypoints[0]) }
-  layout.lay(arm, route)
-  layout
-}
-
-fn grown(take layout: Layout, arm: Size, waypoints: [Square]) -> Layout {
-  check_arm(layout, arm)
-  whole = layout.routes[arm] + waypoints
-  proof if layout.spot is some(spot) { keeps_its_start(spot, layout.routes[arm], waypoints) }
-  traced(layout, arm, whole)
-}
-
-fn trimmed(take layout: Layout, arm: Size, tip: Square?) -> Layout {
-  check_arm(layout, arm)
-  laid = layout.routes[arm]
-  size = match tip {
-    some(square) => (laid.find(square) else fail Refusal.not_on_arm(square, arm)) + 1
-    none => max(laid.size - 1, 0)
-  }
-
-  proof if size > 0 { can_cut_back(layout, arm, size) }
-  if size == 0 { layout.lift(arm) } else { layout.lay(arm, laid[..size]) }
-  layout
-}
-
-proof fn can_cut_back(layout: Layout, arm: Int, size: Int) {
-  require 0 <= arm < layout.routes.size, 1 <= size <= layout.routes[arm].size
-  claim layout.can_lay(arm, layout.routes[arm][..size])
-
-  if layout.spot is some(spot) {
-    can_stop_short(layout.den.arms[arm], spot, layout.routes[arm][..size], layout.routes[arm])
-  }
-}
-
-fn lifted(take layout: Layout, arm: Size) -> Layout {
-  layout.lift(arm)
-  layout
-}
-
-fn swapped(take layout: Layout, first: Size, second: Size) -> Layout {
-  layout.swap(first, second)
-  proof eggs.any_arm_will_do(layout, old layout)
-  layout
-}
-
-fn check_arm(layout: Layout, arm: Size) {
-  if layout.spot is none { fail Refusal.not_seated }
-  if arm >= layout.routes.size { fail Refusal.no_such_arm }
 }
 
 fn Game.play(edit self, take next: Layout) -> Text {
@@ -283,7 +206,7 @@ fn Game.list_reach(self) -> Text {
 }
 
 fn Game.mark_reach(self, arm: Size) -> Text {
-  check_arm(@layout, arm)
+  moves.check_arm(@layout, arm)
   view.describe(@layout, reach.squares_for(@layout, arm), :in_reach)
 }
 

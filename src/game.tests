@@ -2,7 +2,6 @@
 import random
 import ./area { Area }
 import ./builder { DenSize }
-import ./fixtures { cove, layout_of, squares }
 import ./routes { all_routes }
 import ./water
 
@@ -75,8 +74,4 @@ pub fn TestGame.expect_no_change(edit self, line: Str, reply: Str) {
   before = copy self
   expect @enter(line) == reply
   expect self == before
-}
-
-test "an arm that never leaves her body is refused" {
-  expect traced(layout_of(cove(), "b2", []), 0, squares("c2")) fails Refusal.under_mother(_)
 }

@@ -6,6 +6,7 @@ import ./grid { Spot, Square }
 import ./layout { Layout, Route, is_legal }
 import ./routes { all_routes }
 import ./water
+import ./waypoints { can_trace, meant_route, names_itself }
 
 part proofs/reach
 

@@ -1,6 +1,6 @@
 // Turns the squares that the player names, which are waypoints, into an arm's route, and back.
 import ./grid { Spot, Square }
-import ./layout { Route, previous_square, square_before }
+import ./layout { Layout, Route, previous_square, square_before }
 
 part proofs/waypoints
 
@@ -43,6 +43,13 @@ pub fn route_through(spot: Spot, waypoints: [Square]) -> Route {
   }
 
   route
+}
+
+// Whether the waypoints give a route, and the arm may be laid along it.
+pub spec fn can_trace(layout: Layout, arm: Size, waypoints: [Square]) -> Bool {
+  layout.spot is some(spot)
+    and are_in_line(spot, waypoints)
+    and layout.can_lay(arm, meant_route(spot, waypoints))
 }
 
 // A straight run to each waypoint in turn.

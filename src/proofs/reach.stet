@@ -1,5 +1,18 @@
-// Why trying a route on one layout settles its water, and why a spot's reach depends on no layout.
+// Why each growth can be typed, why trying a route on one layout settles its water, and why a
+// spot's reach depends on no layout.
 part of reach
+
+// Each route that `reach` counts on is a legal `grow`: the one that names all of its new squares.
+pub proof fn every_growth_can_be_typed(layout: Layout, arm: Size, route: [Square]) {
+  require is_growth(layout, arm, route)
+
+  spec laid = layout.routes[arm]
+  spec rest = route[laid.size..]
+  claim can_trace(layout, arm, laid + rest)
+  claim layout.spot is some(spot) and meant_route(spot, laid + rest) == route
+
+  if layout.spot is some(spot) { names_itself(spot, route) }
+}
 
 spec fn lists_growths(growths_by_arm: [List<Route>], layout: Layout) -> Bool {
   growths_by_arm.size == layout.routes.size and every arm, routes in growths_by_arm {
