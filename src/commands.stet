@@ -20,18 +20,18 @@ pub type Command =
   | help
   | quit
 
-pub table Mistake | message: Str {
-  unknown         | "I don't know that command. Type help to see them all."
-  bad_sit         | "Name the top left square of her spot, as in: sit e4"
-  bad_arm         | "Give the arm's number, each square where it bends, and its tip, as in: arm 2 h4 h6"
-  bad_grow        | "Give the arm's number, each new bend, and its new tip, as in: grow 2 h6 j6"
-  bad_trim        | "Give the arm's number, and its new tip if you like, as in: trim 2 h6"
-  bad_lift        | "Give the number of one arm, as in: lift 2"
-  bad_swap        | "Give the numbers of two arms, as in: swap 1 2"
-  bad_reach       | "Type reach on its own, or with the number of one arm, as in: reach 2"
-  bad_spots       | "Type just the one word, as in: spots"
-  bad_new         | "You may give small, medium or large, and a number up to 4294967295, as in: new large 7"
-}
+// Why a line isn't a command.
+pub type Mistake =
+  | unknown
+  | bad_sit
+  | bad_arm
+  | bad_grow
+  | bad_trim
+  | bad_lift
+  | bad_swap
+  | bad_reach
+  | bad_spots
+  | bad_new
 
 // Returns none for a blank line.
 pub fn parse(line: Str) -> Command? {

@@ -47,10 +47,9 @@ pub fn Game.respond(edit self, line: Str) -> Reply {
 
   @obey(commands.parse(line) else return :silence) catch problem {
     :say(match problem {
-      Mistake(mistake) => mistake.message
+      Mistake(mistake) => wording.mistake(mistake)
       Refusal(reason) => wording.refusal(@layout.den.value, reason)
-      NotInLine(gap) =>
-        "{gap.to} isn't straight on from {gap.from}. Name each square where the arm bends."
+      NotInLine(gap) => wording.not_in_line(gap)
     })
   }
 }
@@ -76,8 +75,7 @@ fn Game.obey(edit self, command: Command) -> Reply {
     :reach(some(arm)) => @mark_reach(arm)
     :spots => wording.spot_list(reach.spots(@layout), @tried_spots)
     :hint => @hint()
-    :solution =>
-      "{view.describe(@puzzle.solution)}\nThat is one way. Type look to see your own again."
+    :solution => "{view.describe(@puzzle.solution)}\n{wording.after_solution}"
     :new(size, number) => {
       // After the last number comes the first.
       self = Game.new(Puzzle.new(size else @puzzle.size, number else (@puzzle.number +% 1)))
@@ -101,7 +99,7 @@ fn Game.play(edit self, take next: Layout) -> Text {
 }
 
 fn Game.undo(edit self) -> Text {
-  @layout = @earlier.pop() else return "There is no move to take back."
+  @layout = @earlier.pop() else return wording.nothing_to_undo
   @was_hinted = false
   @status()
 }
@@ -124,9 +122,7 @@ fn Game.mark_reach(self, arm: Size) -> Text {
   view.describe(@layout, reach.squares_for(@layout, arm), :in_reach)
 }
 
-fn Game.look(self) -> Text {
-  "Den: {@puzzle.size.name} {@puzzle.number}\n{view.legend}\n\n{@status()}"
-}
+fn Game.look(self) -> Text { "{wording.title(@puzzle)}\n{view.legend}\n\n{@status()}" }
 
 fn Game.status(self) -> Text {
   description = view.describe(@layout)

@@ -1,11 +1,13 @@
-// What the game says, apart from the picture of the den.
+// What the game says, apart from the picture of the den and the report under it.
+import ./commands { Mistake }
 import ./den { Den }
 import ./grid { Spot }
 import ./hints { Hint }
 import ./layout { Layout, Misfit, Refusal }
+import ./puzzle { Puzzle }
 import ./reach { ArmOption, Prospect }
 import ./view
-import ./waypoints { waypoints_of }
+import ./waypoints { NotInLine, waypoints_of }
 
 pub const welcome = """
   AN ARM FOR EVERY EGG
@@ -17,6 +19,10 @@ pub const first_steps =
   "She fills 2x2 squares. Type sit and the top left one, or help for the rules."
 
 pub const victory = "Every cluster is safe, and her long vigil begins. Type new for another den."
+
+pub const nothing_to_undo = "There is no move to take back."
+
+pub const after_solution = "That is one way. Type look to see your own again."
 
 pub const help = """
   The mother fills 2x2 squares of water, and each arm starts at one of her sides.
@@ -51,6 +57,25 @@ pub const help = """
   In spots, * marks one where she has sat in this den. A listed spot may still not win.
   Sometimes spots lists only one, which gives the answer away.
   """
+
+pub fn title(puzzle: Puzzle) -> Text { "Den: {puzzle.size.name} {puzzle.number}" }
+
+pub table mistake(kind: Mistake) -> Str {
+  :unknown   => "I don't know that command. Type help to see them all."
+  :bad_sit   => "Name the top left square of her spot, as in: sit e4"
+  :bad_arm   => "Give the arm's number, each square where it bends, and its tip, as in: arm 2 h4 h6"
+  :bad_grow  => "Give the arm's number, each new bend, and its new tip, as in: grow 2 h6 j6"
+  :bad_trim  => "Give the arm's number, and its new tip if you like, as in: trim 2 h6"
+  :bad_lift  => "Give the number of one arm, as in: lift 2"
+  :bad_swap  => "Give the numbers of two arms, as in: swap 1 2"
+  :bad_reach => "Type reach on its own, or with the number of one arm, as in: reach 2"
+  :bad_spots => "Type just the one word, as in: spots"
+  :bad_new   => "You may give small, medium or large, and a number up to 4294967295, as in: new large 7"
+}
+
+pub fn not_in_line(gap: NotInLine) -> Text {
+  "{gap.to} isn't straight on from {gap.from}. Name each square where the arm bends."
+}
 
 pub fn refusal(den: Den, reason: Refusal) -> Text {
   match reason {
