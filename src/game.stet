@@ -113,12 +113,12 @@ fn Game.hint(edit self) -> Text {
 }
 
 fn Game.list_reach(self) -> Text {
-  if @layout.spot is none { fail Refusal.not_seated }
+  _ = @layout.seat()
   wording.reach_list(reach.prospects(@layout))
 }
 
 fn Game.mark_reach(self, arm: Size) -> Text {
-  moves.check_arm(@layout, arm)
+  @layout.check_can_use(arm)
   view.describe(@layout, reach.squares_for(@layout, arm), :in_reach)
 }
 

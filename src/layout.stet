@@ -84,6 +84,19 @@ pub fn Layout.new(take den: Den) -> Layout {
   Layout { den: Frozen.of(den), spot: none, routes }
 }
 
+// Her spot, for whatever is refused until she is seated.
+pub fn Layout.seat(self) -> Spot { @spot else fail Refusal.not_seated }
+
+fn Layout.check_has_arm(self, arm: Size) {
+  if arm >= @routes.size { fail Refusal.no_such_arm }
+}
+
+// That she isn't seated is refused before an arm that the den lacks.
+pub fn Layout.check_can_use(self, arm: Size) {
+  _ = @seat()
+  @check_has_arm(arm)
+}
+
 // Moves her to the spot, with every arm curled up.
 pub fn Layout.sit(edit self, spot: Spot) {
   claim succeeds == @den.has_room(spot)
@@ -132,9 +145,8 @@ fn Layout.check_lay(self, arm: Size, route: [Square]) {
   require not route.is_empty()
   claim succeeds == @can_lay(arm, route)
 
-  spot = @spot else fail Refusal.not_seated
-  limits = @den.arms.get(arm) else fail Refusal.no_such_arm
-  check_route(@den.value, spot, limits, route)
+  @check_can_use(arm)
+  check_route(@den.value, @seat(), @den.arms[arm], route)
   check_clear(@routes, arm, route)
 }
 
@@ -145,7 +157,7 @@ pub fn Layout.lift(edit self, arm: Size) {
   claim every other, laid in old @routes { other == arm or @routes[other] == laid }
   claim identical(@den, old @den) and @spot == old @spot
 
-  if arm >= @routes.size { fail Refusal.no_such_arm }
+  @check_has_arm(arm)
   @routes[arm] = []
 }
 
@@ -165,25 +177,24 @@ pub fn Layout.swap(edit self, first: Size, second: Size) {
   claim if fails Refusal(reason) { reason.is_true_of_swap(self, first, second) }
   claim @covers_the_same_as(old self)
 
-  spot = @spot else fail Refusal.not_seated
   (lower, higher) = (min(first, second), max(first, second))
-  if higher >= @routes.size { fail Refusal.no_such_arm }
+  @check_can_use(higher)
 
   // The lower arm is checked first, so that either order gets the same refusal.
-  @check_fit(spot, holder: higher, taker: lower)
-  @check_fit(spot, holder: lower, taker: higher)
+  @check_fit(holder: higher, taker: lower)
+  @check_fit(holder: lower, taker: higher)
   @routes.swap(lower, higher)
 }
 
 // The route is laid already, so its new arm's limits are the only rules that it could break.
-fn Layout.check_fit(self, spot: Spot, holder: Size, taker: Size) {
+fn Layout.check_fit(self, holder: Size, taker: Size) {
   route = @routes[holder]
   arm = @den.arms[taker]
   if route.size > arm.length {
     fail Refusal.too_long_to_swap(Misfit { holder, taker, needed: route.size, limit: arm.length })
   }
 
-  bends = count_bends(spot, route)
+  bends = count_bends(@seat(), route)
   if bends > arm.bends {
     fail Refusal.too_bent_to_swap(Misfit { holder, taker, needed: bends, limit: arm.bends })
   }

@@ -1,7 +1,27 @@
 // Games with lines that are refused, or that make no sense.
-import /src/game { small_den_after }
+import /src/game { small_3_after, small_den_after }
 import /src/grid { Square }
 import /src/view
+
+test "each command has its own order of refusals, before she sits and after" {
+  not_seated = "Pick her spot first, with sit."
+  no_such_arm = "In this den she uses arms 1 to 4."
+  var before = small_3_after([]), after = small_3_after(["sit h3"])
+  for (line, first, second) in [
+    ("arm 5 a1", not_seated, "a1 isn't straight on from h3. Name each square where the arm bends."),
+    ("arm 5 h3", not_seated, "She is sitting on h3."),
+    ("arm 5 a3", not_seated, no_such_arm),
+    ("grow 5 a1", not_seated, no_such_arm),
+    ("grow 5 h3", not_seated, no_such_arm),
+    ("trim 5 a1", not_seated, no_such_arm),
+    ("swap 1 5", not_seated, no_such_arm),
+    ("reach 5", not_seated, no_such_arm),
+    ("lift 5", no_such_arm, no_such_arm),
+  ] {
+    before.expect_no_change(line, first)
+    after.expect_no_change(line, second)
+  }
+}
 
 type Typed =
   | sit(Square)
