@@ -25,7 +25,7 @@ pub type Layout {
 
 pub spec fn is_legal(den: Den, spot: Spot, arm: Arm, route: [Square]) -> Bool {
   1 <= route.size <= arm.length
-    and range_list(1, route.size).count(index => turns_before(spot, route, index)) <= arm.bends
+    and bends_in(spot, route) <= arm.bends
     and every index, square in route {
       square_before(spot, route, index).touches(square)
         and den.is_water(square)
@@ -39,6 +39,10 @@ pub spec fn square_before(spot: Spot, route: [Square], index: Int) -> Square {
   require 0 <= index < route.size
 
   if index == 0 { spot.nearest(route[0]) } else { route[index - 1] }
+}
+
+pub spec fn bends_in(spot: Spot, route: [Square]) -> Int {
+  range_list(1, route.size).count(index => turns_before(spot, route, index))
 }
 
 pub spec fn turns_before(spot: Spot, route: [Square], index: Int) -> Bool {
@@ -223,7 +227,7 @@ pub spec fn Refusal.is_true_of_swap(self, layout: Layout, first: Size, second: S
       and layout.spot is some(spot)
       and layout.routes.get(misfit.holder) is some(route)
       and layout.den.arms.get(misfit.taker) is some(arm)
-      and misfit.needed == range_list(1, route.size).count(at => turns_before(spot, route, at))
+      and misfit.needed == bends_in(spot, route)
       and misfit.limit == arm.bends
       and misfit.needed > misfit.limit
       and route.size <= arm.length
@@ -337,7 +341,7 @@ pub fn previous_square(spot: Spot, route: [Square], index: Size) -> Square {
 
 pub fn count_bends(spot: Spot, route: [Square]) -> Size {
   claim if every index, square in route { square_before(spot, route, index).touches(square) } {
-    result == range_list(1, route.size).count(index => turns_before(spot, route, index))
+    result == bends_in(spot, route)
   }
 
   var bends = 0

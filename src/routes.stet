@@ -2,7 +2,7 @@
 import ./area { Area }
 import ./den { Arm }
 import ./grid { Spot, Square }
-import ./layout { Route, count_bends, square_before, turns_before }
+import ./layout { Route, bends_in, count_bends, square_before, turns_before }
 
 part proofs/routes
 
@@ -59,7 +59,7 @@ pub spec fn is_possible(spot: Spot, open: Area, arms: [Arm], route: [Square]) ->
 // Whether the arm could take this shape, if nothing were in its way.
 pub spec fn can_follow(arm: Arm, spot: Spot, route: [Square]) -> Bool {
   1 <= route.size <= arm.length
-    and range_list(1, route.size).count(index => turns_before(spot, route, index)) <= arm.bends
+    and bends_in(spot, route) <= arm.bends
     and every index, square in route {
       square_before(spot, route, index).touches(square) and not route[..index].has(square)
     }
