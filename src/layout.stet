@@ -73,13 +73,14 @@ pub type Refusal =
   | crosses_itself(Square)
   | taken(square: Square, arm: Size)
   | not_on_arm(square: Square, arm: Size)
-  | too_long(needed: Int, limit: Int)
-  | too_bent(needed: Int, limit: Int)
-  | too_long_to_swap(Misfit)
-  | too_bent_to_swap(Misfit)
+  | over_limit(Excess)
+  | misfit(Misfit)
 
-// The route that `holder` lies on needs more squares, or more bends, than `taker` is allowed.
-pub data Misfit { holder: Size, taker: Size, needed: Int, limit: Int }
+// How a route exceeds one of an arm's limits.
+pub type Excess = too_long(needed: Int, limit: Int) | too_bent(needed: Int, limit: Int)
+
+// In a swap, the route that `holder` lies on exceeds one of the limits of `taker`.
+pub data Misfit { holder: Size, taker: Size, excess: Excess }
 
 pub fn Layout.new(take den: Den) -> Layout {
   claim identical(result.den.value, old den) and result.spot is none
@@ -192,15 +193,8 @@ pub fn Layout.swap(edit self, first: Size, second: Size) {
 
 // The route is laid already, so its new arm's limits are the only rules that it could break.
 fn Layout.check_fit(self, holder: Size, taker: Size) {
-  route = @routes[holder]
-  arm = @den.arms[taker]
-  if route.size > arm.length {
-    fail Refusal.too_long_to_swap(Misfit { holder, taker, needed: route.size, limit: arm.length })
-  }
-
-  bends = count_bends(@seat(), route)
-  if bends > arm.bends {
-    fail Refusal.too_bent_to_swap(Misfit { holder, taker, needed: bends, limit: arm.bends })
+  if find_excess(@seat(), @den.arms[taker], @routes[holder]) is some(excess) {
+    fail Refusal.misfit(Misfit { holder, taker, excess })
   }
 }
 
@@ -212,26 +206,28 @@ pub spec fn Layout.can_take_over(self, arm: Size, other: Size) -> Bool {
     and (route.is_empty() or is_legal(@den.value, spot, limits, route))
 }
 
-// What each refusal of a swap tells the player. Bends are only blamed if the length fits.
+// What each refusal of a swap tells the player.
 pub spec fn Refusal.is_true_of_swap(self, layout: Layout, first: Size, second: Size) -> Bool {
   match self {
     :not_seated => layout.spot is none
     :no_such_arm => max(first, second) >= layout.den.arms.size
-    :too_long_to_swap(misfit) => misfit.names_arms_of_swap(layout, first, second)
-      and layout.routes.get(misfit.holder) is some(route)
-      and layout.den.arms.get(misfit.taker) is some(arm)
-      and misfit.needed == route.size
-      and misfit.limit == arm.length
-      and misfit.needed > misfit.limit
-    :too_bent_to_swap(misfit) => misfit.names_arms_of_swap(layout, first, second)
+    :misfit(misfit) => misfit.names_arms_of_swap(layout, first, second)
       and layout.spot is some(spot)
       and layout.routes.get(misfit.holder) is some(route)
       and layout.den.arms.get(misfit.taker) is some(arm)
-      and misfit.needed == bends_in(spot, route)
-      and misfit.limit == arm.bends
-      and misfit.needed > misfit.limit
-      and route.size <= arm.length
+      and misfit.excess.is_true_of(spot, arm, route)
     else => false
+  }
+}
+
+// Bends are only blamed if the length fits.
+spec fn Excess.is_true_of(self, spot: Spot, arm: Arm, route: [Square]) -> Bool {
+  match self {
+    :too_long(needed, limit) => needed == route.size and limit == arm.length and needed > limit
+    :too_bent(needed, limit) => needed == bends_in(spot, route)
+      and limit == arm.bends
+      and needed > limit
+      and route.size <= arm.length
   }
 }
 
@@ -317,9 +313,14 @@ fn check_route(den: Den, spot: Spot, arm: Arm, route: [Square]) {
     if route[..index].has(square) { fail Refusal.crosses_itself(square) }
   }
 
-  if route.size > arm.length { fail Refusal.too_long(route.size, arm.length) }
+  if find_excess(spot, arm, route) is some(excess) { fail Refusal.over_limit(excess) }
+}
+
+pub fn find_excess(spot: Spot, arm: Arm, route: [Square]) -> Excess? {
+  if route.size > arm.length { return :too_long(route.size, arm.length) }
   bends = count_bends(spot, route)
-  if bends > arm.bends { fail Refusal.too_bent(bends, arm.bends) }
+  if bends > arm.bends { return :too_bent(bends, arm.bends) }
+  none
 }
 
 fn check_clear(routes: [Route], arm: Size, route: [Square]) {

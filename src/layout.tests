@@ -28,8 +28,8 @@ test "each broken rule has its own refusal" {
   expect refusal(layout, 2, "d2 d3 c3") == :under_mother(at("c3"))
   expect refusal(layout, 2, "d3 d4 d5 e5 e4 d4") == :crosses_itself(at("d4"))
   expect refusal(layout, 1, "b4 c4 d4") == :taken(at("c4"), 0)
-  expect refusal(layout, 0, "d2 e2 f2") == :too_long(3, 2)
-  expect refusal(layout, 1, "d3 d4 e4") == :too_bent(2, 1)
+  expect refusal(layout, 0, "d2 e2 f2") == :over_limit(:too_long(3, 2))
+  expect refusal(layout, 1, "d3 d4 e4") == :over_limit(:too_bent(2, 1))
 }
 
 test "an arm may use all of its length and bends" {
@@ -53,11 +53,11 @@ test "a swap checks both arms, and the lower one first whichever is named first"
   den = Den { ..cove(), arms: [Arm { length: 2, bends: 1 }, Arm { length: 3, bends: 0 }] }
   (first, second) = each((0, 1), (1, 0))
   var neither_fits = layout_of(den, "b2", ["c4 d4", "d2 e2 f2"])
-  too_long = Misfit { holder: 1, taker: 0, needed: 3, limit: 2 }
-  expect neither_fits.swap(first, second) fails :too_long_to_swap(too_long)
+  too_long = Misfit { holder: 1, taker: 0, excess: :too_long(3, 2) }
+  expect neither_fits.swap(first, second) fails :misfit(too_long)
   var only_lower_fits = layout_of(den, "b2", ["c4 d4", "d2 e2"])
-  too_bent = Misfit { holder: 0, taker: 1, needed: 1, limit: 0 }
-  expect only_lower_fits.swap(first, second) fails :too_bent_to_swap(too_bent)
+  too_bent = Misfit { holder: 0, taker: 1, excess: :too_bent(1, 0) }
+  expect only_lower_fits.swap(first, second) fails :misfit(too_bent)
 }
 
 test "a swap does what lifting both arms and laying them again would" {

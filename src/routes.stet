@@ -2,7 +2,7 @@
 import ./area { Area }
 import ./den { Arm }
 import ./grid { Spot, Square }
-import ./layout { Route, bends_in, count_bends, square_before, turns_before }
+import ./layout { Route, bends_in, find_excess, square_before, turns_before }
 
 part proofs/routes
 
@@ -68,7 +68,7 @@ pub spec fn can_follow(arm: Arm, spot: Spot, route: [Square]) -> Bool {
 pub fn fits(arm: Arm, spot: Spot, route: [Square]) -> Bool {
   claim if can_follow(arm, spot, route) { result }
 
-  route.size <= arm.length and count_bends(spot, route) <= arm.bends
+  find_excess(spot, arm, route) is none
 }
 
 // The route with one more square, in each direction that is free.

@@ -3,7 +3,7 @@ import ./commands { Mistake }
 import ./den { Den }
 import ./grid { Spot }
 import ./hints { Hint }
-import ./layout { Layout, Misfit, Refusal }
+import ./layout { Excess, Layout, Misfit, Refusal }
 import ./puzzle { Puzzle }
 import ./reach { ArmOption, Prospect }
 import ./view
@@ -91,15 +91,17 @@ pub fn refusal(den: Den, reason: Refusal) -> Text {
     :crosses_itself(square) => "The arm would cross itself on {square}."
     :taken(square, arm) => "Arm {arm + 1} already lies on {square}."
     :not_on_arm(square, arm) => "Arm {arm + 1} doesn't lie on {square}."
-    :too_long(needed, limit) => "That takes {needed} squares, and this arm's length is {limit}."
+    :over_limit(excess) => over_limit("That", "this arm", excess)
+    :misfit(Misfit { holder, taker, excess }) =>
+      over_limit("Arm {holder + 1}'s route", "arm {taker + 1}", excess)
+  }
+}
+
+fn over_limit(route: Str, arm: Str, excess: Excess) -> Text {
+  match excess {
+    :too_long(needed, limit) => "{route} takes {needed} squares, and {arm}'s length is {limit}."
     :too_bent(needed, limit) =>
-      "That takes {needed.with_noun("bend", "bends")}, and this arm's limit is {limit}."
-    :too_long_to_swap(Misfit { holder, taker, needed, limit }) =>
-      "Arm {holder + 1}'s route takes {needed} squares, and arm {taker + 1}'s length is {limit}."
-    :too_bent_to_swap(Misfit { holder, taker, needed, limit }) => {
-      bends = needed.with_noun("bend", "bends")
-      "Arm {holder + 1}'s route takes {bends}, and arm {taker + 1}'s limit is {limit}."
-    }
+      "{route} takes {needed.with_noun("bend", "bends")}, and {arm}'s limit is {limit}."
   }
 }
 
