@@ -6,7 +6,7 @@ import ./layout { Layout, Route, runs_through }
 import ./routes { all_routes, can_follow, can_stop_short, fits, is_possible }
 import ./water
 
-part proofs/solver, proofs/reaches
+part proofs/solver_goals, proofs/solver_search
 
 // A way to win from `start` in which no arm runs through the passage to avoid.
 pub spec fn is_solution(solution: Layout, start: Layout, avoiding: [Square]) -> Bool {
@@ -46,7 +46,7 @@ fn arrange(layout: Layout, avoided: [Square], watered: Area) -> Layout? {
   }
 
   search = Search.new(layout, try layout.spot, avoided, watered)
-  choices = List.filled_by(search.reaches.size, id => ReachId(id))
+  choices = List.filled_by(search.placements.size, id => PlacementId(id))
   start = Plan.new(layout)
   prove every wanted: Layout {
     if is_wanted(wanted, layout, avoided, watered) {
@@ -58,9 +58,9 @@ fn arrange(layout: Layout, avoided: [Square], watered: Area) -> Layout? {
 
   plan = try search.complete(start, choices)
   var arranged = layout
-  for arm, reach in plan.reach_by_arm {
-    if reach is some(id) {
-      arranged.lay(arm, search.reaches[id].route) catch _ { panic("the solver broke a rule") }
+  for arm, placement in plan.placement_by_arm {
+    if placement is some(id) {
+      arranged.lay(arm, search.placements[id].route) catch _ { panic("the solver broke a rule") }
     }
   }
 
@@ -69,15 +69,15 @@ fn arrange(layout: Layout, avoided: [Square], watered: Area) -> Layout? {
 
 // A route that is worth laying, with the open water that it fills, the neglected clusters that it
 // tends and the arms that can take it.
-type Reach { route: Route, area: Area, tends: Area, arms: List<Size> }
+type Placement { route: Route, area: Area, tends: Area, arms: List<Size> }
 
-// A position in `Search.reaches`.
-type ReachId = Size
+// A position in `Search.placements`.
+type PlacementId = Size
 
-type Search { reaches: List<Reach>, eggs: List<Square>, watered: Area, entrance: Square }
+type Search { placements: List<Placement>, eggs: List<Square>, watered: Area, entrance: Square }
 
-// The reaches that have been chosen so far, and what they leave.
-type Plan { open: Area, neglected: Area, reach_by_arm: List<ReachId?> }
+// The placements that have been chosen so far, and what they leave.
+type Plan { open: Area, neglected: Area, placement_by_arm: List<PlacementId?> }
 
 fn Plan.new(layout: Layout) -> Plan {
   claim result.starts_from(layout)
@@ -86,23 +86,23 @@ fn Plan.new(layout: Layout) -> Plan {
   Plan {
     open: Area.of(layout.den.squares().filter(square => water.is_open(layout, square))),
     neglected: Area.of(layout.den.eggs).without(touched),
-    reach_by_arm: List.filled(layout.routes.size, none),
+    placement_by_arm: List.filled(layout.routes.size, none),
   }
 }
 
 fn Search.new(layout: Layout, spot: Spot, avoided: [Square], watered: Area) -> Search {
   proved require layout.spot == spot
-  claim every reach in result.reaches { reach.is_allowed(layout, avoided) }
+  claim every placement in result.placements { placement.is_allowed(layout, avoided) }
   claim result.watered == watered and result.entrance == layout.den.entrance
   claim every wanted: Layout {
     if is_wanted(wanted, layout, avoided, watered) {
-      has_reaches_for(result.reaches, wanted, layout)
+      has_placements_for(result.placements, wanted, layout)
     }
   }
 
   den = layout.den
   Plan { open, neglected, .. } = Plan.new(layout)
-  var reaches = List<Reach>()
+  var placements = List<Placement>()
 
   // Every route starts at her side, so one that makes an arm longer begins on that arm's squares.
   room = open.union(Area.of(layout.routes.flat_map(route => route)))
@@ -110,7 +110,7 @@ fn Search.new(layout: Layout, spot: Spot, avoided: [Square], watered: Area) -> S
   for tried, route in possible {
     invariant every earlier in possible[..tried] {
       if is_worth_laying(earlier, layout, avoided, watered) {
-        any reach in reaches { reach.stands_for(earlier, layout) }
+        any placement in placements { placement.stands_for(earlier, layout) }
       }
     }
 
@@ -132,14 +132,14 @@ fn Search.new(layout: Layout, spot: Spot, avoided: [Square], watered: Area) -> S
 
     arms = arms_that_can_take(layout, spot, open, route)
     if not arms.is_empty() and open.without(area).waters(watered, den.entrance) {
-      reach = Reach { route, area: area.intersection(open), tends, arms }
-      prove reach.stands_for(route, layout)
-      reaches.push(reach)
+      placement = Placement { route, area: area.intersection(open), tends, arms }
+      prove placement.stands_for(route, layout)
+      placements.push(placement)
     }
   }
 
   // Trying short routes first gives tidy solutions.
-  reaches.sort_by(reach => reach.route.size)
+  placements.sort_by(placement => placement.route.size)
   prove every route: Route {
     if is_worth_laying(route, layout, avoided, watered) { possible.has(route) }
   } by {
@@ -147,12 +147,14 @@ fn Search.new(layout: Layout, spot: Spot, avoided: [Square], watered: Area) -> S
   }
 
   prove every wanted: Layout {
-    if is_wanted(wanted, layout, avoided, watered) { has_reaches_for(reaches, wanted, layout) }
+    if is_wanted(wanted, layout, avoided, watered) {
+      has_placements_for(placements, wanted, layout)
+    }
   } by {
-    idle_tips_are_not_missed(reaches, wanted, layout, avoided, watered)
+    idle_tips_are_not_missed(placements, wanted, layout, avoided, watered)
   }
 
-  Search { reaches, eggs: den.eggs, watered, entrance: den.entrance }
+  Search { placements, eggs: den.eggs, watered, entrance: den.entrance }
 }
 
 // The arms that could be laid along the route with nothing taken back.
@@ -172,10 +174,10 @@ fn arms_that_can_take(layout: Layout, spot: Spot, open: Area, route: [Square]) -
   })
 }
 
-// `choices` are the reaches that still lie in open water and tend a neglected cluster.
-fn Search.complete(self, plan: Plan, choices: [ReachId]) -> Plan? {
-  proved require @suits_arms(plan.reach_by_arm)
-  claim if result is some(complete) { @suits_arms(complete.reach_by_arm) }
+// `choices` are the placements that still lie in open water and tend a neglected cluster.
+fn Search.complete(self, plan: Plan, choices: [PlacementId]) -> Plan? {
+  proved require @suits_arms(plan.placement_by_arm)
+  claim if result is some(complete) { @suits_arms(complete.placement_by_arm) }
   claim every goal: Goal {
     if @leads_to(goal, plan, choices) { result is not none }
   }
@@ -185,8 +187,8 @@ fn Search.complete(self, plan: Plan, choices: [ReachId]) -> Plan? {
 
   neglected = @eggs.filter(egg => plan.neglected.has(egg))
   hardest =
-    neglected.min_by(egg => choices.count(id => @reaches[id].tends.has(egg))) else return plan
-  candidates = choices.filter(id => @reaches[id].tends.has(hardest))
+    neglected.min_by(egg => choices.count(id => @placements[id].tends.has(egg))) else return plan
+  candidates = choices.filter(id => @placements[id].tends.has(hardest))
   for tried, chosen in candidates {
     invariant every goal: Goal {
       if @leads_to(goal, plan, choices) {
@@ -194,9 +196,9 @@ fn Search.complete(self, plan: Plan, choices: [ReachId]) -> Plan? {
       }
     }
 
-    next = @with_reach(copy plan, chosen) else continue
+    next = @with_placement(copy plan, chosen) else continue
     remaining = choices.filter(id => {
-      next.open.has_all(@reaches[id].area) and next.neglected.overlaps(@reaches[id].tends)
+      next.open.has_all(@placements[id].area) and next.neglected.overlaps(@placements[id].tends)
     })
 
     prove every goal: Goal {
@@ -213,61 +215,64 @@ fn Search.complete(self, plan: Plan, choices: [ReachId]) -> Plan? {
   none
 }
 
-// Returns none if no arm can be spared for the reach.
-fn Search.with_reach(self, take plan: Plan, id: ReachId) -> Plan? {
-  proved require @suits_arms(plan.reach_by_arm)
-  claim if result is some(next) { @suits_arms(next.reach_by_arm) }
-  claim if result is some(next) { @adds_reach(next, plan, id) }
+// Returns none if no arm can be spared for the placement.
+fn Search.with_placement(self, take plan: Plan, id: PlacementId) -> Plan? {
+  proved require @suits_arms(plan.placement_by_arm)
+  claim if result is some(next) { @suits_arms(next.placement_by_arm) }
+  claim if result is some(next) { @adds_placement(next, plan, id) }
   claim every goal: Goal {
     if @has_arm_to_spare(goal, plan, id) { result is not none }
   }
 
   var asked = List<Size>()
-  if not @assign(id, edit plan.reach_by_arm, edit asked) {
+  if not @assign(id, edit plan.placement_by_arm, edit asked) {
     prove every goal: Goal { not @has_arm_to_spare(goal, plan, id) } by {
-      too_few_arms(self, plan.reach_by_arm, asked, id, goal.reach_by_arm)
+      too_few_arms(self, plan.placement_by_arm, asked, id, goal.placement_by_arm)
     }
 
     return none
   }
 
-  plan.open = plan.open.without(@reaches[id].area)
-  plan.neglected = plan.neglected.without(@reaches[id].tends)
+  plan.open = plan.open.without(@placements[id].area)
+  plan.neglected = plan.neglected.without(@placements[id].tends)
   plan
 }
 
-// Finds an arm for the reach, passing other reaches on to other arms if need be. This is bipartite
-// matching, and it spares the search from trying every order of the arms.
+// Finds an arm for the placement, passing other placements on to other arms if need be. This is
+// bipartite matching, and it spares the search from trying every order of the arms.
 fn Search.assign(
   self,
-  id: ReachId,
-  edit reach_by_arm: List<ReachId?>,
+  id: PlacementId,
+  edit placement_by_arm: List<PlacementId?>,
   edit asked: List<Size>,
 ) -> Bool {
-  proved require @suits_arms(reach_by_arm), asked.all_distinct(arm => arm)
-  claim @suits_arms(reach_by_arm)
+  proved require @suits_arms(placement_by_arm), asked.all_distinct(arm => arm)
+  claim @suits_arms(placement_by_arm)
   claim (old asked).is_prefix_of(asked) and asked.all_distinct(arm => arm)
-  claim every arm in old asked { reach_by_arm.get(arm) == (old reach_by_arm).get(arm) }
-  claim if result { has_gained(reach_by_arm, old reach_by_arm, id) }
+  claim every arm in old asked { placement_by_arm.get(arm) == (old placement_by_arm).get(arm) }
+  claim if result { has_gained(placement_by_arm, old placement_by_arm, id) }
 
-  // It gives up only when each arm that could help holds a reach that has nowhere else to go.
+  // It gives up only when each arm that could help holds a placement that has nowhere else to go.
   claim if not result {
-    reach_by_arm == old reach_by_arm
+    placement_by_arm == old placement_by_arm
       and (every arm in @arms_for(id) { asked.has(arm) })
-      and every arm in asked { (old asked).has(arm) or @is_stuck(reach_by_arm, asked, arm) }
+      and every arm in asked {
+        (old asked).has(arm) or @is_stuck(placement_by_arm, asked, arm)
+      }
   }
 
-  for arm in @reaches[id].arms {
-    invariant reach_by_arm == old reach_by_arm
+  for arm in @placements[id].arms {
+    invariant placement_by_arm == old placement_by_arm
     invariant (old asked).is_prefix_of(asked) and asked.all_distinct(other => other)
 
     if asked.has(arm) { continue }
     asked.push(arm)
-    if reach_by_arm[arm] is some(held) and not @assign(held, edit reach_by_arm, edit asked) {
+    if placement_by_arm[arm] is some(held)
+        and not @assign(held, edit placement_by_arm, edit asked) {
       continue
     }
 
-    reach_by_arm[arm] = id
+    placement_by_arm[arm] = id
     return true
   }
 

@@ -57,8 +57,9 @@ spec fn is_worth_laying(route: [Square], start: Layout, avoided: [Square], water
   }
 }
 
-// Whether the reach takes no more room than the route, and has all of its clusters and its arms.
-spec fn Reach.stands_for(self, route: [Square], start: Layout) -> Bool {
+// Whether the placement takes no more room than the route, and has all of its clusters and its
+// arms.
+spec fn Placement.stands_for(self, route: [Square], start: Layout) -> Bool {
   @lies_on(route)
     and (every egg: Square {
       if newly_tends(route, egg, start) { @tends.has(egg) }
@@ -75,10 +76,10 @@ spec fn has_work(route: [Square], start: Layout) -> Bool {
   any egg: Square { newly_tends(route, egg, start) }
 }
 
-spec fn has_reaches_for(reaches: [Reach], wanted: Layout, start: Layout) -> Bool {
+spec fn has_placements_for(placements: [Placement], wanted: Layout, start: Layout) -> Bool {
   every route in wanted.routes {
     if has_work(route, start) {
-      any reach in reaches { reach.stands_for(route, start) }
+      any placement in placements { placement.stands_for(route, start) }
     }
   }
 }
@@ -116,7 +117,7 @@ proof fn can_leave_off_idle_tip(start: Layout, arm: Int, route: [Square]) {
 }
 
 proof fn idle_tips_are_not_missed(
-  reaches: [Reach],
+  placements: [Placement],
   wanted: Layout,
   start: Layout,
   avoided: [Square],
@@ -125,11 +126,11 @@ proof fn idle_tips_are_not_missed(
   require is_wanted(wanted, start, avoided, watered)
   require every route: Route {
     if is_worth_laying(route, start, avoided, watered) {
-      any reach in reaches { reach.stands_for(route, start) }
+      any placement in placements { placement.stands_for(route, start) }
     }
   }
 
-  claim has_reaches_for(reaches, wanted, start)
+  claim has_placements_for(placements, wanted, start)
 
   prove every arm, route in wanted.routes {
     if has_work(route, start) {
@@ -141,22 +142,22 @@ proof fn idle_tips_are_not_missed(
   }
 
   prove every route in wanted.routes {
-    every reach in reaches {
-      if has_work(route, start) and reach.stands_for(without_idle_tip(route, start), start) {
-        reach.stands_for(route, start)
+    every placement in placements {
+      if has_work(route, start) and placement.stands_for(without_idle_tip(route, start), start) {
+        placement.stands_for(route, start)
       }
     }
   } by {
-    stands_for_whole_route(reach, route, start)
+    stands_for_whole_route(placement, route, start)
   }
 }
 
-proof fn stands_for_whole_route(reach: Reach, route: [Square], start: Layout) {
+proof fn stands_for_whole_route(placement: Placement, route: [Square], start: Layout) {
   spec short = without_idle_tip(route, start)
 
-  require has_work(route, start), reach.stands_for(short, start)
+  require has_work(route, start), placement.stands_for(short, start)
 
-  claim reach.stands_for(route, start)
+  claim placement.stands_for(route, start)
 
   prove every arm in 0..start.routes.size {
     if can_take(start, arm, route) { can_take(start, arm, short) }
@@ -168,16 +169,16 @@ proof fn stands_for_whole_route(reach: Reach, route: [Square], start: Layout) {
 spec fn Plan.starts_from(self, start: Layout) -> Bool {
   (every square: Square { @open.has(square) == water.is_open(start, square) })
     and (every egg: Square { @neglected.has(egg) == is_neglected(start, egg) })
-    and every held in @reach_by_arm { held is none }
+    and every held in @placement_by_arm { held is none }
 }
 
 spec fn Search.goal_for(self, solution: Layout, start: Layout) -> Goal {
-  Goal { solution, reach_by_arm: solution.routes.map(route => @reach_for(route, start)) }
+  Goal { solution, placement_by_arm: solution.routes.map(route => @placement_for(route, start)) }
 }
 
-spec fn Search.reach_for(self, route: [Square], start: Layout) -> ReachId? {
+spec fn Search.placement_for(self, route: [Square], start: Layout) -> PlacementId? {
   if not has_work(route, start) { return none }
-  ReachId(try @reaches.find_where(reach => reach.stands_for(route, start)))
+  PlacementId(try @placements.find_where(placement => placement.stands_for(route, start)))
 }
 
 proof fn starts_on_course(
@@ -185,14 +186,14 @@ proof fn starts_on_course(
   wanted: Layout,
   start: Layout,
   plan: Plan,
-  choices: [ReachId],
+  choices: [PlacementId],
 ) {
   spec goal = search.goal_for(wanted, start)
 
   require wanted.builds_on(start), every egg in start.den.eggs { eggs.is_touched(wanted, egg) }
   require waters_all(wanted, search.watered), search.entrance == start.den.entrance
-  require has_reaches_for(search.reaches, wanted, start), plan.starts_from(start)
-  require choices.size == search.reaches.size, every index, id in choices { id == index }
+  require has_placements_for(search.placements, wanted, start), plan.starts_from(start)
+  require choices.size == search.placements.size, every index, id in choices { id == index }
 
   claim search.leads_to(goal, plan, choices)
 
@@ -202,12 +203,13 @@ proof fn starts_on_course(
     can_take_later_route(wanted, start, arm)
   }
 
-  prove search.suits_arms(goal.reach_by_arm)
+  prove search.suits_arms(goal.placement_by_arm)
   prove plan.open.has_water_of(wanted)
   prove every arm, route in wanted.routes {
     every egg: Square {
       if newly_tends(route, egg, start) {
-        goal.reach_by_arm[arm] is some(id) and search.is_left_to_tend(choices[id], egg, goal, plan)
+        goal.placement_by_arm[arm] is some(id)
+          and search.is_left_to_tend(choices[id], egg, goal, plan)
       }
     }
   }
