@@ -1,5 +1,9 @@
 // Builds a den around an arrangement: first the mother, then her arms with eggs beside them, and
 // last the rock, wherever it leaves every cluster its water.
+//
+// A size and a number must always give the same den (rule 8 in NOTES.md). So don't add, remove or
+// reorder a draw from `rng`, or change what is drawn from, even its order. That includes the table
+// and the constants below. test/same-dens.sh checks some dens of each size.
 import random { Rng }
 import ./area { Area }
 import ./den { Arm, Den, Side }

@@ -31,7 +31,7 @@ pub fn Den.has_room(self, spot: Spot) -> Bool {
   spot.squares().all(square => @is_water(square))
 }
 
-// Every square, in reading order.
+// Every square, in reading order. The builder draws from these, so the order must not change.
 pub fn Den.squares(self) -> List<Square> {
   claim every square: Square { result.has(square) == @contains(square) }
 
@@ -43,7 +43,7 @@ pub fn Den.squares(self) -> List<Square> {
   squares
 }
 
-// Every spot where the mother fits.
+// Every spot where the mother fits. The builder depends on their order too.
 pub fn Den.spots(self) -> List<Spot> {
   claim every spot: Spot { result.has(spot) == @has_room(spot) }
 

@@ -44,6 +44,7 @@ pub fn Square.is_in_line_with(self, other: Square) -> Bool {
   @column == other.column or @row == other.row
 }
 
+// Routes are listed in this order, so changing it would change which den a number gives.
 pub table Direction | across: Int | down: Int {
   north             | 0           | -1
   east              | 1           | 0
@@ -72,6 +73,7 @@ pub fn Spot.covers(self, square: Square) -> Bool {
   0 <= square.column - @corner.column <= 1 and 0 <= square.row - @corner.row <= 1
 }
 
+// In reading order, which the picture and the dens both depend on.
 pub fn Spot.squares(self) -> [Square; 4] {
   claim every square: Square { result.has(square) == @covers(square) }
 

@@ -135,6 +135,9 @@ fn longest_needed_run(layout: Layout, route: [Square]) -> List<Square> {
     is_forced(layout, result) and runs_through(route, result)
   }
 
+  // Any part of a needed run is needed too. So a needed run that ends at `index` is at most one
+  // square longer than the longest before it, and only the slice of that size could be a new best.
+  // The slice grows when it's needed, and otherwise slides on by a square.
   var longest = List<Square>()
   for index in 0..route.size {
     longer = route[index - longest.size..index + 1]

@@ -1,11 +1,14 @@
 // A size and a number name a den, so that a player can come back to it or share it.
+//
+// They must give the same den in every later build (rule 8 in NOTES.md). Which den that is depends
+// on the builder's draws, on `candidates` and `ease` here, and on the solver's order of search.
 import random
 import ./builder { DenSize }
 import ./eggs
 import ./layout { Layout }
 import ./solver
 
-// How many dens are built for each one that is played.
+// How many dens are built for each one that is played. Changing this would change the dens.
 const candidates = 16
 
 pub type Puzzle {
@@ -39,6 +42,8 @@ type Ease { has_no_trap: Bool, arms_left_curled: Int, good_spots: Int }
 
 Ease is Ordered
 
+// The first candidate with the least ease is played. Changing what is measured, or the order of
+// Ease's fields, would change the dens.
 fn ease(solution: Layout) -> Ease {
   openings = solution.openings()
   wins = openings.filter_map(opening => solver.finish(opening))

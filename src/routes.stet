@@ -7,6 +7,7 @@ import ./layout { Route, bends_in, find_excess, square_before, turns_before }
 part proofs/routes
 
 // Every route from the spot through open water that at least one of the arms could follow.
+// Their order must not change, since the builder and the solver pick each den by it.
 pub fn all_routes(spot: Spot, open: Area, arms: [Arm]) -> List<Route> {
   claim every route: Route {
     if is_possible(spot, open, arms, route) { result.has(route) }

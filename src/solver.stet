@@ -1,4 +1,8 @@
 // Finds a way to make every cluster safe, or shows by a full search that there is none.
+//
+// The order of the search must not change. puzzle.stet picks a den by the first arrangements that
+// are found, so another order would make a number give another den (rule 8 in NOTES.md), and would
+// change the hints too. The claims would still hold: it's test/same-dens.sh that checks this.
 import ./area { Area }
 import ./eggs
 import ./grid { Spot, Square }
@@ -138,7 +142,8 @@ fn Search.new(layout: Layout, spot: Spot, avoided: [Square], watered: Area) -> S
     }
   }
 
-  // Trying short routes first gives tidy solutions.
+  // Short routes are tried first, and ties keep the order of `all_routes`. That decides which
+  // arrangement is found, and so which den a number gives. It must not change.
   placements.sort_by(placement => placement.route.size)
   prove every route: Route {
     if is_worth_laying(route, layout, avoided, watered) { possible.has(route) }
@@ -185,6 +190,7 @@ fn Search.complete(self, plan: Plan, choices: [PlacementId]) -> Plan? {
   // More arms never bring water back.
   if not plan.open.waters(@watered, @entrance) { return none }
 
+  // The dens depend on this order too: fewest choices first, and of equals, the first in `eggs`.
   neglected = @eggs.filter(egg => plan.neglected.has(egg))
   hardest =
     neglected.min_by(egg => choices.count(id => @placements[id].tends.has(egg))) else return plan
