@@ -55,7 +55,7 @@ pub fn swapped(take layout: Layout, first: Size, second: Size) -> Layout {
   layout
 }
 
-proof fn can_cut_back(layout: Layout, arm: Int, size: Int) {
+pub proof fn can_cut_back(layout: Layout, arm: Int, size: Int) {
   require 0 <= arm < layout.routes.size, 1 <= size <= layout.routes[arm].size
   claim layout.can_lay(arm, layout.routes[arm][..size])
 
