@@ -14,24 +14,17 @@
 11. After a swap my arms cover the same squares as before, so no cluster gains or loses an arm or its water. If a swap is refused for a limit, the reply is true of the two arms that it names: the first one's route takes that much, the second one has that limit, and the route exceeds it. The order in which I type them makes no difference.
 
 ## Other rules
-- Her spot is two squares by two.
-- Any part of an arm tends every cluster that it touches. An arm may be laid short.
-- Squares touch only along a side. Neither arms nor water go diagonally.
-- Rock, eggs, arms and the mother all stop water. Her body tends no eggs.
+- Her body tends no eggs.
 - A move that smothers eggs is allowed, even one that covers the entrance.
 - An arm's length doesn't count her body. A turn on the square at her side counts as a bend.
 - Squares of her body that are named before an arm has left it are skipped, and so is a square that is named twice running.
-- Laying an arm that is already laid replaces its whole route.
-- `grow` does what `arm` would if given the arm's present squares and then those named, with the same replies and refusals.
+- `grow` does what `arm` would if given the arm's present squares and then those named, with the same replies and refusals, apart from their order.
 - `trim` refuses a square that isn't the arm's. With no square, it curls up an arm of one square and accepts a curled arm.
-- `grow`, `trim`, `swap` and `reach` refuse a malformed line first, then any line before she is seated, and then an arm that the den lacks, whatever squares are named. Arm 0 is malformed, as it is for `lift`, and so is any word after `spots`.
+- `grow`, `trim`, `swap` and `reach` refuse a malformed line first, then any line before she is seated, and then an arm that the den lacks, whatever squares are named. `arm` refuses squares that aren't in line, or never leave her body, before an arm that the den lacks. `lift` doesn't need her seated. Arm 0 is malformed, and so is any word after `spots`.
 - A move that changes nothing, such as swapping an arm with itself or two curled arms, leaves nothing to undo.
-- A cluster that has neither an arm nor water is in both lists, and is drawn as smothered.
-- Any safe arrangement wins, not just the one that the den was built around. Play may go on after a win.
-- To a hint, finishing from here means laying arms or making them longer, so it never suggests a swap. It names at most three squares of a passage. A second hint, with no move between, gives the move, as the arm's whole route.
-- `reach` puts an arm in parentheses even if the only cluster that it would smother is the one that it reaches.
-- `reach 2` marks the entrance like any other square, and never adds the line that announces a win.
-- `new` clears the stars in `spots`, even for the same den.
-- `solution` shows an arrangement, and leaves the player's own as it is.
-- `new` keeps the size and takes the next number unless it's told otherwise. It acts at once, and nothing is saved.
+- A cluster that has neither an arm nor water is listed as both neglected and smothered.
+- Play may go on after a win.
+- To a hint, finishing from here means laying arms or making them longer. It names at most three squares of a passage, and gives a move as the arm's whole route.
+- `reach` lists arms in rising order. `reach 2` marks the entrance like any other square, and never adds the line that announces a win.
+- `spots` lists by column and then by row. `new` clears its stars, even for the same den.
 - The program exits with 0 after `quit` or the end of its input, 1 if the input can't be read, 2 for a wrong option, and 101 if the output can't be written.

@@ -166,7 +166,33 @@ test "new takes a size, a number, both or neither" with scenarios {
   ])
 }
 
-test "the game in README.md" with scenarios {
+const readme: [u8] = embed "../README.md"
+
+// In a fenced block, $ starts a game, > is a line typed into it, and the rest is the last reply.
+test "each example in README.md runs as it's shown" with scenarios {
+  pieces = readme.utf8_lossy().split_text("```\n").map(piece => "{piece}")
+  expect pieces.size > 1
+  with_program(() => {
+    var arguments = "", input = ""
+    for index in 1..pieces.size by 2 {
+      var shown = ""
+      for line in pieces[index].lines() {
+        if line.strip_prefix("$ tmp/main ") is some(given) {
+          arguments = given
+          input = ""
+        } else if line.strip_prefix("> ") is some(typed) {
+          input += "{typed}\n"
+        } else {
+          shown += "{line}\n"
+        }
+      }
+
+      expect "\n\n{run_command(arguments, input: input).stdout}".ends_with("\n\n{shown}\n")
+    }
+  })
+}
+
+test "the first game in README.md gets a hint, smothers a cluster and then wins" with scenarios {
   moves = "sit h3\nhint\narm 4 b3\narm 1 e4\narm 4 c3 c2\narm 3 h6 g6\narm 2 i6 j6\n"
   with_program(() => {
     screens = run_command("--den 3", input: moves).stdout
